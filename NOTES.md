@@ -1,0 +1,14 @@
+# Notes
+
+## Open questions
+- **Where is the course's C module?** It wasn't among the given files, so legacy/ holds a stand-in, written from the spec's description. The new search needs the tester to say which rooms it reached, as well as yes or no. Does the real one?
+- **How is backtracking measured?** The spec doesn't say. Here it's the number of steps in the walkthrough that enter a room the player has already been in. That player always heads for the nearest key or the goal, so a perfect player might backtrack less.
+- **May a key that the goal doesn't need be out of reach?** Here it may, since the old module accepts that, and the result has to be as close to the target as the old placement is. The new search avoids it, and the output marks such a key.
+
+## Rules that must always hold
+1. My walkthrough goes from the start to the goal through doors that I drew, and opens each door only after collecting its key.
+2. Each key appears exactly once, and no two keys share a chest.
+3. A key that I pinned never moves.
+4. The result is never further from my target than a successful old placement.
+5. The backtracking and the tests that I'm shown are the true counts.
+6. I'm told that my dungeon can't be finished only if no placement finishes it.
