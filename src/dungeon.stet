@@ -1,0 +1,55 @@
+// A dungeon as a student drew it, before any key is placed.
+
+pub type RoomId = index of Dungeon.rooms
+pub type KeyId = index of Dungeon.keys
+pub type ChestId = index of Dungeon.chests
+
+pub data Dungeon {
+  rooms: List<Text>,
+  keys: List<DoorKey>,
+  chests: List<RoomId>,  // A chest holds one key, and a room may have several chests.
+  doors: Doors,
+  start: RoomId,
+  goal: RoomId,
+}
+
+// A key opens every door that names it, and isn't used up. One that has no pin is called loose.
+pub data DoorKey { name: Text, pin: ChestId? = none }
+
+// A door can be walked through either way. If it has a key, it's locked from both sides.
+pub data Door { from: RoomId, to: RoomId, key: KeyId? }
+
+pub fn Door.reversed(self) -> Door { Door { from: @to, to: @from, key: @key } }
+
+// The doors that were drawn, with an index of those that lead out of each room.
+pub type Doors { pub readonly drawn: List<Door>, exits: List<List<Door>> }
+  claim every room, exits in @exits {
+    every exit in exits { Int(exit.from) == room and is_among(exit, @drawn) }
+  }
+
+pub spec fn is_among(step: Door, drawn: [Door]) -> Bool {
+  any door in drawn {
+    door.key == step.key
+      and ((door.from == step.from and door.to == step.to)
+        or (door.from == step.to and door.to == step.from))
+  }
+}
+
+pub fn Doors.new(drawn: [Door], room_count: Size) -> Doors {
+  claim result.drawn == drawn
+
+  var exits = List.filled(room_count, List<Door>())
+  for door in drawn {
+    exits[Int(door.from)].push(door)
+    exits[Int(door.to)].push(door.reversed())
+  }
+
+  Doors { drawn, exits }
+}
+
+// The doors of a room, in the order that they were drawn, each turned to lead out of it.
+pub fn Doors.out_of(self, room: RoomId) -> [Door] {
+  claim every exit in result { exit.from == room and is_among(exit, @drawn) }
+
+  @exits[Int(room)]
+}

@@ -1,0 +1,124 @@
+// Reads the text in which a student describes a dungeon. README.md gives the format.
+import graph
+import ./dungeon { ChestId, Door, DoorKey, Doors, Dungeon, KeyId, RoomId }
+
+pub data Mistake { line: Int? = none, message: Text }
+
+pub Mistake is Shown {
+  fn text(self) -> Text {
+    if @line is some(line) { "line {line}: {@message}" } else { @message }
+  }
+}
+
+table Keyword | usage: Str             | fewest_names: Int | most_names: Int {
+  door        | "door ROOM ROOM [KEY]" | 2                 | 3
+  start       | "start ROOM"           | 1                 | 1
+  goal        | "goal ROOM"            | 1                 | 1
+  chest       | "chest ROOM"           | 1                 | 1
+  pin         | "pin KEY ROOM"         | 2                 | 2
+}
+
+type Line { number: Int, keyword: Keyword, names: List<Str> }
+
+fn Line.mistake(self, message: Str) -> Mistake { Mistake { line: @number, message } }
+
+// Returns none for a line that's blank or only a comment.
+fn parse_line(number: Int, text: Str) -> Line? {
+  words = text.cut('#').0.words().list()
+  first = try words.first()
+  if words.any(word => word.chars.any(char => char.is_unsafe_to_print())) {
+    fail Mistake { line: number, message: "it has a control character" }
+  }
+
+  keyword = Keyword.from_name(first) else fail Mistake {
+    line: number,
+    message: "expected door, start, goal, chest or pin, not {first}",
+  }
+
+  line = Line { number, keyword, names: copy words[1..] }
+  if not keyword.fewest_names <= line.names.size <= keyword.most_names {
+    fail line.mistake("expected {keyword.usage}")
+  }
+
+  line
+}
+
+// The rooms and keys, numbered in the order that the doors first name them.
+type Names { rooms: Map<Text, RoomId> = Map(), keys: Map<Text, KeyId> = Map() }
+
+fn Names.add_door(edit self, line: Line) -> Door {
+  if line.names[0] == line.names[1] { fail line.mistake("a door joins two different rooms") }
+  from = @add_room(line.names[0])
+  to = @add_room(line.names[1])
+  Door { from, to, key: line.names.get(2).map(name => @add_key(name)) }
+}
+
+fn Names.add_room(edit self, name: Str) -> RoomId {
+  @rooms.get_or_insert(name, RoomId(@rooms.size))
+}
+
+fn Names.add_key(edit self, name: Str) -> KeyId { @keys.get_or_insert(name, KeyId(@keys.size)) }
+
+fn Names.room(self, line: Line, position: Size) -> RoomId {
+  name = line.names[position]
+  @rooms.get(name) else fail line.mistake("no door leads to a room named {name}")
+}
+
+fn Names.key(self, line: Line, position: Size) -> KeyId {
+  name = line.names[position]
+  @keys.get(name) else fail line.mistake("no door needs a key named {name}")
+}
+
+fn lines_with(lines: [Line], keyword: Keyword) -> List<Line> {
+  lines.filter(line => line.keyword == keyword)
+}
+
+fn only_room(lines: [Line], keyword: Keyword, names: Names) -> RoomId {
+  match lines_with(lines, keyword) {
+    [] => fail Mistake { message: "the dungeon has no {keyword.name} line" }
+    [line] => names.room(line, 0)
+    [first, second, ..] =>
+      fail second.mistake("line {first.number} already gives the {keyword.name}")
+  }
+}
+
+// A door that's cut off from the start usually has a misspelled room.
+fn check_connected(dungeon: Dungeon, door_lines: [Line]) {
+  var joined = graph.UnionFind.new()
+  for door in dungeon.doors.drawn { _ = joined.union(Int(door.from), Int(door.to)) }
+  for at, door in dungeon.doors.drawn {
+    if joined.find(Int(door.from)) != joined.find(Int(dungeon.start)) {
+      fail door_lines[at].mistake("no doors lead from the start to {dungeon.rooms[door.from]}")
+    }
+  }
+}
+
+pub fn parse(text: Str) -> Dungeon {
+  var lines = List<Line>()
+  for index, line_text in text.trim_prefix("\u{feff}").lines() {
+    if parse_line(index + 1, line_text) is some(line) { lines.push(line) }
+  }
+
+  var names = Names {}
+  door_lines = lines_with(lines, :door)
+  drawn = door_lines.map(line => names.add_door(line))
+  start = only_room(lines, :start, names)
+  goal = only_room(lines, :goal, names)
+
+  var chests = lines_with(lines, :chest).map(line => names.room(line, 0))
+  if chests.is_empty() { chests = names.rooms.values().filter(room => room != goal) }
+
+  // A pinned key brings a chest of its own, so it takes none from the loose keys.
+  var keys = names.keys.keys().map(name => DoorKey { name })
+  for line in lines_with(lines, :pin) {
+    edit key = keys[Int(names.key(line, 0))]
+    if key.pin is not none { fail line.mistake("the {key.name} key is already pinned") }
+    key.pin = ChestId(chests.size)
+    chests.push(names.room(line, 1))
+  }
+
+  rooms = names.rooms.keys()
+  dungeon = Dungeon { doors: Doors(drawn, rooms.size), rooms, keys, chests, start, goal }
+  check_connected(dungeon, door_lines)
+  dungeon
+}

@@ -1,0 +1,57 @@
+const small = "start a\ngoal c\ndoor a b\ndoor b c red\n"
+
+fn chest_rooms(dungeon: Dungeon) -> Text {
+  dungeon.chests.map(room => dungeon.rooms[room]).join(" ")
+}
+
+fn mistake_in(text: Str) -> Text {
+  _ = parse(text) catch mistake { return "{mistake}" }
+  "no mistake"
+}
+
+test "the doors name the rooms and the keys" {
+  dungeon = parse("{small}door a c red")
+  expect dungeon.rooms == ["a", "b", "c"] and dungeon.keys == [DoorKey { name: "red" }]
+  expect dungeon.start == RoomId(0) and dungeon.goal == RoomId(2)
+  expect dungeon.doors.out_of(RoomId(1)) == [
+    Door { from: RoomId(1), to: RoomId(0), key: none },
+    Door { from: RoomId(1), to: RoomId(2), key: KeyId(0) },
+  ]
+}
+
+test "every room but the goal has a chest, unless the chests are listed" {
+  expect chest_rooms(parse(small)) == "a b"
+  expect chest_rooms(parse("{small}chest b\nchest c\nchest b")) == "b c b"
+}
+
+test "a pinned key gets a chest of its own" {
+  dungeon = parse("pin red b\n{small}")
+  expect chest_rooms(dungeon) == "a b b" and dungeon.keys[0].pin == ChestId(2)
+}
+
+test "comments, blank lines, tabs and a Windows editor's marks are ignored" {
+  text = "\u{feff}start a # here\r\n\r\n# b\r\n goal\tc\r\ndoor a b\r\ndoor b c red#key"
+  expect parse(text) == parse(small)
+}
+
+test "each mistake is explained" {
+  expect mistake_in("") == "the dungeon has no start line"
+  expect mistake_in("start a\ndoor a b") == "the dungeon has no goal line"
+  expect mistake_in("{small}start b") == "line 5: line 1 already gives the start"
+  expect mistake_in("{small}wall a") == "line 5: expected door, start, goal, chest or pin, not wall"
+  expect mistake_in("{small}door a") == "line 5: expected door ROOM ROOM [KEY]"
+  expect mistake_in("{small}chest a b") == "line 5: expected chest ROOM"
+  expect mistake_in("{small}door a a") == "line 5: a door joins two different rooms"
+  expect mistake_in("{small}chest z") == "line 5: no door leads to a room named z"
+  expect mistake_in("{small}pin blue a") == "line 5: no door needs a key named blue"
+  expect mistake_in("{small}pin red a\npin red b") == "line 6: the red key is already pinned"
+  expect mistake_in("{small}door x y") == "line 5: no doors lead from the start to x"
+  expect mistake_in("{small}door a \x1b[2J") == "line 5: it has a control character"
+}
+
+test "a damaged file is read or refused, without a panic" (position: u8, new_byte: u8?) {
+  var bytes = concat([small, "chest a # x\npin red b\n"])
+  at = Int(position) % bytes.size
+  if new_byte is some(byte) { bytes[at] = byte } else { bytes.truncate(at) }
+  _ = mistake_in(bytes.utf8_lossy())
+}
