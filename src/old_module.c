@@ -1,0 +1,29 @@
+// The glue between old_module.stet and the course's module.
+// files: legacy
+// cc: -Ilegacy legacy/keyshuffle.c
+#include <stdlib.h>
+#include "keyshuffle.h"
+#include "stet.h"
+
+static OldDungeon *old_module_OldDungeon_open(int64_t room_count, int64_t key_count, OldDoorList doors,
+                                              int64_t start, int64_t goal) {
+  ks_door *copies = stet_allocate(doors.size * sizeof *copies);
+  for (size_t i = 0; i < doors.size; i++) {
+    copies[i] = (ks_door){.from = doors.data[i].from, .to = doors.data[i].to, .key = doors.data[i].key};
+  }
+  return (OldDungeon *)ks_open(room_count, key_count, copies, doors.size, start, goal);
+}
+
+static void old_module_free_OldDungeon(OldDungeon *self) { ks_close((ks_dungeon *)self); }
+
+static Verdict latest_verdict(const ks_dungeon *dungeon, bool can_finish) {
+  Verdict verdict = {.can_finish = can_finish};
+  stet_append(&verdict.reached, ks_reached(dungeon), ks_room_count(dungeon));
+  return verdict;
+}
+
+static Verdict old_module_OldDungeon_test(OldDungeon *self, IntSlice key_rooms) {
+  ks_dungeon *dungeon = (ks_dungeon *)self;
+  if ((int64_t)key_rooms.size != ks_key_count(dungeon)) abort();
+  return latest_verdict(dungeon, ks_test(dungeon, key_rooms.data));
+}

@@ -1,0 +1,43 @@
+// The course's old C module, which is in legacy/. old_module.c answers the port.
+import ./dungeon { Dungeon }
+
+// The module's number for no key, no room or no chest.
+pub const absent = -1
+
+pub data OldDoor { from: Int, to: Int, key: Int }
+
+// `reached` says for each room whether a player could ever get there.
+pub data Verdict { can_finish: Bool, reached: List<Bool> }
+
+// A dungeon's rooms and doors, kept in C so that a test only has to send the keys.
+pub foreign type OldDungeon
+
+pub port OldModule {
+  OldDungeon.open(
+    room_count: Int,
+    key_count: Int,
+    doors: [OldDoor],
+    start: Int,
+    goal: Int,
+  ) -> OldDungeon
+
+  OldDungeon.test(edit self, key_rooms: [Int]) -> Verdict
+}
+
+pub fn load(dungeon: Dungeon) -> OldDungeon {
+  doors = dungeon.doors.drawn.map(door => {
+    OldDoor {
+      from: Int(door.from),
+      to: Int(door.to),
+      key: door.key.map(key => Int(key)) else absent,
+    }
+  })
+
+  OldDungeon.open(
+    dungeon.rooms.size,
+    dungeon.keys.size,
+    doors,
+    Int(dungeon.start),
+    Int(dungeon.goal),
+  )
+}

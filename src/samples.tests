@@ -1,0 +1,43 @@
+// Dungeons for the tests.
+import random
+import ./dungeon { Dungeon }
+import ./dungeon_file
+
+pub const castle: Str = embed "../examples/castle.txt"
+
+// A corridor from r0 to the goal, with a different lock on each door.
+pub fn corridor(doors: Size) -> Text {
+  var text = "start r0\ngoal r{doors}\n"
+  for door in 0..doors { text.add("door r{door} r{door + 1} k{door}\n") }
+  text
+}
+
+// Has up to 8 rooms and 4 keys, so that a model can try every placement. It may have loops, two
+// doors between the same rooms, keys for several doors, pins, too few chests, or no solution.
+pub fn small_text(seed: u32) -> Text {
+  var rng = random.new(seed), keys = Set<Text>()
+  rooms = rng.between(2, 8)
+  var text = "start r0\ngoal r{if rng.chance(0.8) { rooms - 1 } else { rng.below(rooms) }}\n"
+  for door in 1..rooms + rng.below(3) {
+    to = if door < rooms { door } else { rng.between(1, rooms - 1) }
+    key = if rng.chance(0.6) { "k{rng.below(4)}" } else { "" }
+    text.add("door r{rng.below(to)} r{to} {key}\n")
+    if key != "" { keys.add(key) }
+  }
+
+  for key in keys {
+    if rng.chance(0.15) { text.add("pin {key} r{rng.below(rooms)}\n") }
+  }
+
+  if rng.chance(0.6) {
+    for _ in 0..rng.between(2, 6) { text.add("chest r{rng.below(rooms)}\n") }
+  }
+
+  text
+}
+
+pub fn parsed(text: Str) -> Dungeon {
+  dungeon_file.parse(text) catch _ { panic("a sample has a mistake") }
+}
+
+pub fn small(seed: u32) -> Dungeon { parsed(small_text(seed)) }

@@ -1,0 +1,22 @@
+// The old module's tester, with a count of its tests and a limit on them.
+import ./dungeon { Dungeon, RoomId }
+import ./old_module { OldDungeon, Verdict }
+
+pub type TestLimit = Int where it >= 1, "has to be 1 or more"
+pub data OutOfTests {}
+
+pub type Tester { loaded: OldDungeon, max_tests: TestLimit, pub readonly tests: Int = 0 }
+  claim 0 <= @tests <= @max_tests
+
+pub fn Tester.new(dungeon: Dungeon, max_tests: TestLimit) -> Tester {
+  Tester { loaded: old_module.load(dungeon), max_tests }
+}
+
+// A key whose room is none is left out of the dungeon.
+pub fn Tester.test(edit self, key_rooms: [RoomId?]) -> Verdict {
+  claim @tests == old @tests + OldDungeon.test.calls.size
+
+  if @tests == @max_tests { fail OutOfTests {} }
+  @tests += 1
+  @loaded.test(key_rooms.map(room => room.map(id => Int(id)) else old_module.absent))
+}
