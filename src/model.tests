@@ -15,3 +15,7 @@ pub fn reachable(dungeon: Dungeon, key_rooms: [RoomId?]) -> Set<RoomId> {
 
   reached
 }
+
+pub fn can_finish(dungeon: Dungeon, key_rooms: [RoomId]) -> Bool {
+  reachable(dungeon, key_rooms.map(room => some(room))).has(dungeon.goal)
+}

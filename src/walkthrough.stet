@@ -1,0 +1,165 @@
+// Plays a dungeon. The player takes the shortest open route to the nearest key that they lack, or
+// to the goal if that's nearer, until they enter the goal. Ties go to the door that was drawn
+// first.
+import ./dungeon { Door, Dungeon, RoomId, is_among }
+
+// Each step is a door, turned the way that the player goes through it.
+pub data Walkthrough { steps: List<Door>, backtracking: Size }
+
+spec fn room_after(start: RoomId, steps: [Door]) -> RoomId {
+  if steps.last() is some(step) { step.to } else { start }
+}
+
+spec fn has_visited(start: RoomId, steps: [Door], room: RoomId) -> Bool {
+  room == start or any step in steps { step.to == room }
+}
+
+// **Keys come before their doors.** Each step goes from where the player is, through a door that
+// was drawn. If that's locked, the player has already been in its key's room.
+spec fn is_legal(dungeon: Dungeon, key_rooms: [RoomId], steps: [Door]) -> Bool {
+  step = steps.last() else return true
+  before = steps[..steps.size - 1]
+  is_legal(dungeon, key_rooms, before)
+    and step.from == room_after(dungeon.start, before)
+    and is_among(step, dungeon.doors.drawn)
+    and if step.key is some(key) {
+      key_rooms.get(Int(key)) is some(room) and has_visited(dungeon.start, before, room)
+    }
+}
+
+// **Backtracking** is the number of steps into a room that the player has already been in.
+spec fn revisits(start: RoomId, steps: [Door]) -> Int {
+  step = steps.last() else return 0
+  before = steps[..steps.size - 1]
+  revisits(start, before) + if has_visited(start, before, step.to) { 1 } else { 0 }
+}
+
+pub spec fn Walkthrough.solves(self, dungeon: Dungeon, key_rooms: [RoomId]) -> Bool {
+  is_legal(dungeon, key_rooms, @steps)
+    and room_after(dungeon.start, @steps) == dungeon.goal
+    and @backtracking == revisits(dungeon.start, @steps)
+}
+
+// Returns none if the player gets stuck.
+pub fn play(dungeon: Dungeon, key_rooms: [RoomId]) -> Walkthrough? {
+  claim if result is some(walkthrough) { walkthrough.solves(dungeon, key_rooms) }
+
+  var is_wanted = List.filled(dungeon.rooms.size, false)
+  for room in key_rooms { is_wanted[Int(room)] = true }
+  is_wanted[Int(dungeon.goal)] = true
+
+  var player = Player { here: dungeon.start, visited: List.filled(dungeon.rooms.size, false) }
+  player.visited[Int(dungeon.start)] = true
+  while player.here != dungeon.goal {
+    invariant player.has_played_fair(dungeon, key_rooms)
+
+    route = try player.route_to_nearest(dungeon, key_rooms, is_wanted)
+    player.follow(dungeon, key_rooms, route)
+  }
+
+  Walkthrough { steps: player.steps, backtracking: player.backtracking }
+}
+
+type Player { here: RoomId, visited: List<Bool>, steps: List<Door> = [], backtracking: Size = 0 }
+
+spec fn Player.has_played_fair(self, dungeon: Dungeon, key_rooms: [RoomId]) -> Bool {
+  is_legal(dungeon, key_rooms, @steps)
+    and @here == room_after(dungeon.start, @steps)
+    and @backtracking == revisits(dungeon.start, @steps)
+    and every room: RoomId {
+      @has_been_in(room) == has_visited(dungeon.start, @steps, room)
+    }
+}
+
+spec fn Player.has_been_in(self, room: RoomId) -> Bool { @visited.get(Int(room)) == true }
+
+spec fn Player.may_use(self, dungeon: Dungeon, key_rooms: [RoomId], door: Door) -> Bool {
+  is_among(door, dungeon.doors.drawn)
+    and if door.key is some(key) { key_rooms.get(Int(key)) is some(room) and @has_been_in(room) }
+}
+
+// Whether each door leads on from the one before it.
+spec fn is_route(from: RoomId, route: [Door]) -> Bool {
+  every at, door in route {
+    door.from == if at == 0 { from } else { route[at - 1].to }
+  }
+}
+
+fn Player.follow(edit self, dungeon: Dungeon, key_rooms: [RoomId], route: [Door]) {
+  proved require @has_played_fair(dungeon, key_rooms) and is_route(@here, route)
+  proved require every door in route { @may_use(dungeon, key_rooms, door) }
+  claim @has_played_fair(dungeon, key_rooms)
+
+  for at, step in route {
+    invariant @has_played_fair(dungeon, key_rooms)
+    invariant if at < route.size { route[at].from == @here }
+    invariant every door in route { @may_use(dungeon, key_rooms, door) }
+
+    if @visited[Int(step.to)] { @backtracking += 1 }
+    @visited[Int(step.to)] = true
+    @steps.push(step)
+    @here = step.to
+  }
+}
+
+// The player holds the keys of every room that they've visited.
+fn Player.can_open(self, key_rooms: [RoomId], door: Door) -> Bool {
+  key = door.key else return true
+  @visited[Int(key_rooms[Int(key)])]
+}
+
+// Searches breadth first for a room that's wanted and not yet visited.
+fn Player.route_to_nearest(
+  self,
+  dungeon: Dungeon,
+  key_rooms: [RoomId],
+  is_wanted: [Bool],
+) -> List<Door>? {
+  claim if result is some(route) {
+    is_route(@here, route) and every door in route { @may_use(dungeon, key_rooms, door) }
+  }
+
+  var entered_by = List<Door?>.filled(dungeon.rooms.size, none), queue = Deque<RoomId>()
+  queue.push_back(@here)
+  while queue.pop_front() is some(room) {
+    invariant every at, entry in entered_by {
+      if entry is some(door) { Int(door.to) == at and @may_use(dungeon, key_rooms, door) }
+    }
+
+    if is_wanted[Int(room)] and not @visited[Int(room)] {
+      return trace_route(entered_by, @here, room)
+    }
+
+    for door in dungeon.doors.out_of(room) {
+      if door.to != @here and entered_by[Int(door.to)] is none and @can_open(key_rooms, door) {
+        entered_by[Int(door.to)] = door
+        queue.push_back(door.to)
+      }
+    }
+  }
+
+  none
+}
+
+fn trace_route(entered_by: [Door?], from: RoomId, to: RoomId) -> List<Door> {
+  proved require every at, entry in entered_by {
+    if entry is some(door) { Int(door.to) == at }
+  }
+
+  claim is_route(from, result)
+    and every door in result { entered_by.get(Int(door.to)) == some(some(door)) }
+
+  var backward = List<Door>(), room = to
+  while room != from {
+    invariant every at, door in backward {
+      entered_by.get(Int(door.to)) == some(some(door))
+        and door.from == if at + 1 == backward.size { room } else { backward[at + 1].to }
+    }
+
+    door = entered_by[Int(room)] else panic("the search entered each room on the route")
+    backward.push(door)
+    room = door.from
+  }
+
+  backward.reversed()
+}
