@@ -131,3 +131,55 @@ bool ks_test(ks_dungeon *d, const int64_t *key_rooms) {
   }
   return d->reached[d->goal];
 }
+
+/* Knuth's MMIX generator, so that a seed deals the same way on every machine. Its low bits are poor. */
+static int64_t random_below(uint64_t *state, int64_t count) {
+  *state = *state * 6364136223846793005u + 1442695040888963407u;
+  return (*state >> 32) % count;
+}
+
+/* Fills `chests` with those that no key is pinned to, and returns how many there are. */
+static int64_t list_free_chests(int64_t chest_count, const int64_t *pins, int64_t key_count,
+                                int64_t *chests) {
+  bool *is_pinned = allocate(chest_count, sizeof(bool));
+  for (int64_t key = 0; key < key_count; key++) {
+    if (pins[key] != KS_NONE) is_pinned[checked(pins[key], chest_count)] = true;
+  }
+
+  int64_t count = 0;
+  for (int64_t chest = 0; chest < chest_count; chest++) {
+    if (!is_pinned[chest]) chests[count++] = chest;
+  }
+  free(is_pinned);
+  return count;
+}
+
+bool ks_shuffle(ks_dungeon *d, const int64_t *chest_rooms, int64_t chest_count, const int64_t *pins,
+                uint32_t seed, int64_t max_tests, int64_t *key_chests, int64_t *tests) {
+  int64_t *key_rooms = allocate(d->key_count, sizeof(int64_t));
+  int64_t *deck = allocate(chest_count, sizeof(int64_t));
+  int64_t deck_size = list_free_chests(chest_count, pins, d->key_count, deck);
+  int64_t loose_keys = 0;
+  for (int64_t key = 0; key < d->key_count; key++) loose_keys += pins[key] == KS_NONE;
+
+  uint64_t state = seed;
+  bool can_finish = false;
+  for (*tests = 0; loose_keys <= deck_size && !can_finish && *tests < max_tests; ++*tests) {
+    int64_t dealt = 0;
+    for (int64_t key = 0; key < d->key_count; key++) {
+      key_chests[key] = pins[key];
+      if (pins[key] == KS_NONE) {
+        int64_t drawn = dealt + random_below(&state, deck_size - dealt);
+        key_chests[key] = deck[drawn];
+        deck[drawn] = deck[dealt];
+        deck[dealt++] = key_chests[key];
+      }
+      key_rooms[key] = chest_rooms[key_chests[key]];
+    }
+    can_finish = ks_test(d, key_rooms);
+  }
+
+  free(deck);
+  free(key_rooms);
+  return can_finish;
+}

@@ -27,4 +27,11 @@ bool ks_test(ks_dungeon *dungeon, const int64_t *key_rooms);
 /* Says for each room whether the latest test reached it. A test carries on past the goal. */
 const bool *ks_reached(const ks_dungeon *dungeon);
 
+/* Deals the keys into random chests, one to a chest, until ks_test passes or has failed max_tests
+ * times. chest_rooms has each chest's room. pins has each key's fixed chest, or KS_NONE.
+ * Sets *tests. If it returns true, key_chests has each key's chest. */
+bool ks_shuffle(ks_dungeon *dungeon, const int64_t *chest_rooms, int64_t chest_count,
+                const int64_t *pins, uint32_t seed, int64_t max_tests, int64_t *key_chests,
+                int64_t *tests);
+
 #endif

@@ -1,19 +1,29 @@
-// keys FILE
+// keys FILE --target STEPS [--seed N] [--max-tests N]
 //
-// Reads a dungeon, and says what's in it.
+// Places the keys in a dungeon, and prints the placement with its walkthrough.
 import cli
 import io
 import system
 import ./dungeon_file
+import ./plan { Target }
+import ./report
+import ./shuffle
+import ./tester { TestLimit }
 
-// Places the keys in a dungeon.
-data Options { file: cli.File }
+// Places the keys in a dungeon so that the player backtracks about as much as you ask.
+data Options {
+  file: cli.File,
+  target: Target,                 // how many steps should lead back into a room already seen
+  seed: u32 = 1,                  // change this for different placements
+  max_tests: TestLimit = 10_000,  // the most tests that each method may use
+}
 
-Options is cli.Cli { file as "FILE" }
+Options is cli.Cli { file as "FILE", target as "-t --target STEPS" }
 
 fn run(options: Options) {
   dungeon = dungeon_file.parse(io.read_text(options.file.path()))
-  Console.print("{dungeon.rooms.size} rooms, {dungeon.keys.size} keys")
+  shuffled = shuffle.until_solvable(dungeon, options.seed, options.max_tests)
+  io.write_stdout(report.text(dungeon, options.target, shuffled))
 }
 
 fn report_error(exit_code: u8, message: Str) -> u8 {

@@ -12,7 +12,7 @@ fn failure(exit_code: u8, message: Str) -> CommandResult {
 
 test "a file that's missing or has a mistake exits with 2" with scenarios {
   with_dungeon("start", () => {
-    expect run_command("dungeon") == failure(2, "line 1: expected start ROOM")
-    expect run_command("x") == failure(2, "\"x\": no such file or folder")
+    expect run_command("dungeon -t 0") == failure(2, "line 1: expected start ROOM")
+    expect run_command("x -t 0") == failure(2, "\"x\": no such file or folder")
   })
 }

@@ -27,3 +27,15 @@ static Verdict old_module_OldDungeon_test(OldDungeon *self, IntSlice key_rooms) 
   if ((int64_t)key_rooms.size != ks_key_count(dungeon)) abort();
   return latest_verdict(dungeon, ks_test(dungeon, key_rooms.data));
 }
+
+static Deal old_module_OldDungeon_shuffle(OldDungeon *self, IntSlice chest_rooms, IntSlice pins,
+                                          uint32_t seed, int64_t max_tests) {
+  ks_dungeon *dungeon = (ks_dungeon *)self;
+  if ((int64_t)pins.size != ks_key_count(dungeon)) abort();
+
+  Deal deal = {.key_chests = {.data = stet_allocate(pins.size * sizeof(int64_t)), .size = pins.size}};
+  bool can_finish = ks_shuffle(dungeon, chest_rooms.data, chest_rooms.size, pins.data, seed, max_tests,
+                               deal.key_chests.data, &deal.tests);
+  deal.verdict = latest_verdict(dungeon, can_finish);
+  return deal;
+}

@@ -9,6 +9,9 @@ pub data OldDoor { from: Int, to: Int, key: Int }
 // `reached` says for each room whether a player could ever get there.
 pub data Verdict { can_finish: Bool, reached: List<Bool> }
 
+// The last deal of a shuffle, with each key's chest.
+pub data Deal { key_chests: List<Int>, verdict: Verdict, tests: Size }
+
 // A dungeon's rooms and doors, kept in C so that a test only has to send the keys.
 pub foreign type OldDungeon
 
@@ -22,6 +25,7 @@ pub port OldModule {
   ) -> OldDungeon
 
   OldDungeon.test(edit self, key_rooms: [Int]) -> Verdict
+  OldDungeon.shuffle(edit self, chest_rooms: [Int], pins: [Int], seed: u32, max_tests: Int) -> Deal
 }
 
 pub fn load(dungeon: Dungeon) -> OldDungeon {

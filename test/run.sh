@@ -3,4 +3,4 @@
 set -eu
 
 printf 'start a\ngoal c\ndoor a b\ndoor a c red\n' > dungeon
-test "$("$PROGRAM" dungeon)" = '3 rooms, 1 keys'
+"$PROGRAM" dungeon --target 1 | grep -q "unlock the red door, go to c"

@@ -1,0 +1,43 @@
+// A placement that can be finished, with the walkthrough that shows it.
+import ./dungeon { Dungeon, KeyId }
+import ./old_module { Verdict }
+import ./placement { Placement }
+import ./walkthrough { Walkthrough }
+
+// The amount of backtracking that a student asks for, in steps.
+pub type Target = Int where it >= 0, "can't be negative"
+
+pub data Plan {
+  placement: Placement,
+  walkthrough: Walkthrough,
+  out_of_reach: List<KeyId>,  // No player could get these keys, but the goal doesn't need them.
+}
+
+pub spec fn Plan.is_sound(self, dungeon: Dungeon) -> Bool {
+  @placement.fits(dungeon) and @walkthrough.solves(dungeon, @placement.rooms(dungeon))
+}
+
+// Takes the tester's verdict on this placement, and returns none if it can't be finished.
+pub fn Plan.of(dungeon: Dungeon, placement: Placement, verdict: Verdict) -> Plan? {
+  proved require placement.fits(dungeon)
+  claim (result is not none) == verdict.can_finish
+  claim if result is some(plan) { plan.placement == placement and plan.is_sound(dungeon) }
+
+  if not verdict.can_finish { return none }
+  key_rooms = placement.rooms(dungeon)
+  played = walkthrough.play(dungeon, key_rooms)
+    else panic("the C tester passed a placement that can't be finished")
+
+  var out_of_reach = List<KeyId>()
+  for key, room in key_rooms {
+    if not verdict.reached[Int(room)] { out_of_reach.push(KeyId(key)) }
+  }
+
+  Plan { placement, walkthrough: played, out_of_reach }
+}
+
+pub fn Plan.distance_from(self, target: Target) -> Int {
+  claim result == max(@walkthrough.backtracking - target, target - @walkthrough.backtracking)
+
+  (@walkthrough.backtracking - target).abs()
+}

@@ -1,0 +1,83 @@
+// Words the results for a student.
+import unicode
+import ./dungeon { Dungeon, KeyId, RoomId }
+import ./plan { Plan, Target }
+import ./shuffle { Shuffled }
+
+pub fn text(dungeon: Dungeon, target: Target, shuffled: Shuffled) -> Text {
+  proved require shuffled.is_sound(dungeon)
+
+  old_section(dungeon, target, shuffled)
+}
+
+fn old_section(dungeon: Dungeon, target: Target, shuffled: Shuffled) -> Text {
+  proved require shuffled.is_sound(dungeon)
+
+  heading = "== Old method: shuffle until solvable ==\nTests: {shuffled.tests}\n"
+  plan = shuffled.plan else return "{heading}None of its shuffles could be finished.\n"
+  heading + plan_text(dungeon, target, plan)
+}
+
+fn plan_text(dungeon: Dungeon, target: Target, plan: Plan) -> Text {
+  // Every plan that's shown comes through here.
+  proved require plan.is_sound(dungeon)
+
+  """
+    Backtracking: {backtracking_text(plan, target)}
+
+    Keys:
+    {key_table(dungeon, plan)}
+    Walkthrough:
+    {walkthrough_table(dungeon, plan)}
+    """
+}
+
+fn backtracking_text(plan: Plan, target: Target) -> Text {
+  backtracking = plan.walkthrough.backtracking
+  amount = "{backtracking} of {plan.walkthrough.steps.size.with_noun("step", "steps")}"
+  if backtracking == target { return "{amount}, on target" }
+  side = if backtracking > target { "over" } else { "under" }
+  "{amount}, {plan.distance_from(target)} {side} the target of {target}"
+}
+
+// The empty first column indents a table.
+fn key_table(dungeon: Dungeon, plan: Plan) -> Text {
+  if dungeon.keys.is_empty() { return "  none\n" }
+  var rows = List<List<Text>>()
+  for at, room in plan.placement.rooms(dungeon) {
+    key = dungeon.keys[at]
+    var row: List<Text> = ["", key.name, "in {dungeon.rooms[room]}"]
+    if key.pin is not none { row.push("(pinned)") }
+    rows.push(row)
+  }
+
+  for key in plan.out_of_reach { rows[Int(key)].push("(out of reach)") }
+  unicode.format_table(rows, [])
+}
+
+fn walkthrough_table(dungeon: Dungeon, plan: Plan) -> Text {
+  var finds = List.filled(dungeon.rooms.size, Text(""))
+  for key, room in plan.placement.rooms(dungeon) {
+    finds[Int(room)].add(", take the {dungeon.keys[key].name} key")
+  }
+
+  var rows: List<List<Text>> = [
+    ["", "", "start in {dungeon.rooms[dungeon.start]}{finds[Int(dungeon.start)]}"],
+  ]
+  var visited = Set.of([dungeon.start]), unlocked = Set<(RoomId, RoomId, KeyId)>()
+  for at, step in plan.walkthrough.steps {
+    var action = ""
+    if step.key is some(key)
+        and unlocked.add((min(step.from, step.to), max(step.from, step.to), key)) {
+      action.add("unlock the {dungeon.keys[key].name} door, ")
+    }
+
+    room = dungeon.rooms[step.to]
+    action.add(
+      if visited.add(step.to) { "go to {room}{finds[Int(step.to)]}" } else { "back to {room}" }
+    )
+    rows.push(["", "{at + 1}.", action])
+  }
+
+  unicode.format_table(rows, [:left, :right])
+}
