@@ -16,6 +16,26 @@ pub data Dungeon {
 // A key opens every door that names it, and isn't used up. One that has no pin is called loose.
 pub data DoorKey { name: Text, pin: ChestId? = none }
 
+pub fn Dungeon.loose_keys(self) -> List<KeyId> {
+  var loose = List<KeyId>()
+  for id: KeyId, key in @keys {
+    if key.pin is none { loose.push(id) }
+  }
+
+  loose
+}
+
+// The chests that no key is pinned to.
+pub fn Dungeon.free_chests(self) -> List<ChestId> {
+  pinned = Set.of(@keys.filter_map(key => key.pin))
+  var free = List<ChestId>()
+  for id: ChestId, _ in @chests {
+    if not pinned.has(id) { free.push(id) }
+  }
+
+  free
+}
+
 // A door can be walked through either way. If it has a key, it's locked from both sides.
 pub data Door { from: RoomId, to: RoomId, key: KeyId? }
 

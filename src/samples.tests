@@ -36,6 +36,18 @@ pub fn small_text(seed: u32) -> Text {
   text
 }
 
+// A winding dungeon with a few loops. About every third room is behind a lock of its own.
+pub fn winding_text(seed: u32, rooms: Size) -> Text {
+  var rng = random.new(seed), text = "start r0\ngoal r{rooms - 1}\n"
+  for room in 1..rooms {
+    key = if rng.chance(0.35) { "k{room}" } else { "" }
+    text.add("door r{rng.between(max(room - 5, 0), room - 1)} r{room} {key}\n")
+    if rng.chance(0.1) { text.add("door r{rng.below(room)} r{room} k{room}\n") }
+  }
+
+  text
+}
+
 pub fn parsed(text: Str) -> Dungeon {
   dungeon_file.parse(text) catch _ { panic("a sample has a mistake") }
 }

@@ -1,6 +1,8 @@
 // The old module's tester, with a count of its tests and a limit on them.
 import ./dungeon { Dungeon, RoomId }
 import ./old_module { OldDungeon, Verdict }
+import ./placement { Placement }
+import ./plan { Plan }
 
 pub type TestLimit = Int where it >= 1, "has to be 1 or more"
 pub data OutOfTests {}
@@ -19,4 +21,12 @@ pub fn Tester.test(edit self, key_rooms: [RoomId?]) -> Verdict {
   if @tests == @max_tests { fail OutOfTests {} }
   @tests += 1
   @loaded.test(key_rooms.map(room => room.map(id => Int(id)) else old_module.absent))
+}
+
+// Uses one test, and returns none if the placement can't be finished.
+pub fn Tester.try_placement(edit self, dungeon: Dungeon, placement: Placement) -> Plan? {
+  proved require placement.fits(dungeon)
+  claim if succeeds and result is some(plan) { plan.is_sound(dungeon) }
+
+  Plan.of(dungeon, placement, @test(placement.rooms(dungeon).map(room => some(room))))
 }

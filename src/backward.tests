@@ -1,0 +1,67 @@
+import ./model
+import ./samples
+
+fn placed(text: Str) -> (Plan, Int) {
+  dungeon = samples.parsed(text)
+  var tester = Tester(dungeon, 10_000)
+  plan = place(dungeon, edit tester)
+  (plan, tester.tests)
+}
+
+test "a dungeon is refused only if no placement finishes it" {
+  var refused = 0, revised = 0
+  for seed in 0..2000 {
+    dungeon = samples.small(u32(seed))
+    solutions = model.solutions(dungeon)
+    (plan, tests) = placed(samples.small_text(u32(seed))) catch Impossible(_) {
+      expect solutions.is_empty()
+      refused += 1
+      continue
+    }
+
+    expect solutions.has(plan.placement.chests)
+    if tests > dungeon.loose_keys().size + 3 { revised += 1 }
+  }
+
+  expect refused > 0 and revised > 0  // The samples reach the hard cases.
+}
+
+test "with a chest in each room, it takes a test for each key and three more" (seed: u32) {
+  (plan, tests) = placed(samples.winding_text(seed, 40))
+  expect tests == plan.placement.chests.size + 3 and plan.out_of_reach.is_empty()
+}
+
+test "a corridor gets the only placement that finishes it" {
+  expect placed(samples.corridor(50)).0.placement.chests == List.filled_by(50, at => ChestId(at))
+}
+
+test "a key that isn't needed goes out of reach if there's nowhere else" {
+  (plan, _) =
+    placed("start a\ngoal z\ndoor a z red\ndoor a b blue\ndoor z c jade\nchest a\nchest c\nchest c")
+  expect plan.out_of_reach == [KeyId(1), KeyId(2)]
+}
+
+test "each kind of impossible dungeon gets its reason" {
+  corridor = samples.corridor(2)
+  expect placed("{corridor}chest r0") fails Impossible.too_few_chests
+  expect placed("{corridor}pin k0 r1") fails Impossible.blocked_by_pins
+  expect placed("{corridor}chest r1\nchest r1") fails Impossible.chests_too_late
+}
+
+test "a start with no chest is noticed without rearranging the other keys" {
+  var text = samples.corridor(30)
+  for room in 1..30 { text.add("chest r{room}\nchest r{room}\n") }
+  expect placed(text) fails Impossible.chests_too_late
+}
+
+test "the search backs out of closets that would use up the only chest" {
+  var text =
+    "start hall\ngoal exit\ndoor hall store red\ndoor store exit blue\nchest hall\nchest store\n"
+  for closet in 0..20 {
+    text.add("door hall closet{closet} k{closet}\nchest store\n")
+  }
+
+  (plan, tests) = placed(text)
+  expect plan.placement.chests[0] == ChestId(0) and plan.out_of_reach.is_empty()
+  expect tests == 22 + 3 + 20  // Each closet wastes one.
+}
