@@ -16,7 +16,13 @@ pub data Dungeon {
 // A key opens every door that names it, and isn't used up. One that has no pin is called loose.
 pub data DoorKey { name: Text, pin: ChestId? = none }
 
+pub spec fn Dungeon.is_loose(self, key: KeyId) -> Bool {
+  Int(key) < @keys.size and @keys[key].pin is none
+}
+
 pub fn Dungeon.loose_keys(self) -> List<KeyId> {
+  claim every key in result { @is_loose(key) }
+
   var loose = List<KeyId>()
   for id: KeyId, key in @keys {
     if key.pin is none { loose.push(id) }
@@ -25,8 +31,14 @@ pub fn Dungeon.loose_keys(self) -> List<KeyId> {
   loose
 }
 
+pub spec fn Dungeon.is_free(self, chest: ChestId) -> Bool {
+  Int(chest) < @chests.size and every key in @keys { key.pin != chest }
+}
+
 // The chests that no key is pinned to.
 pub fn Dungeon.free_chests(self) -> List<ChestId> {
+  claim every chest in result { @is_free(chest) }
+
   pinned = Set.of(@keys.filter_map(key => key.pin))
   var free = List<ChestId>()
   for id: ChestId, _ in @chests {

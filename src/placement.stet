@@ -37,6 +37,16 @@ pub fn Placement.checked(dungeon: Dungeon, chests: [ChestId]) -> Placement? {
   Placement { chests }
 }
 
+// Swaps what's in two chests, either of which may be empty.
+pub fn Placement.exchanged(self, dungeon: Dungeon, a: ChestId, b: ChestId) -> Placement {
+  proved require @fits(dungeon) and dungeon.is_free(a) and dungeon.is_free(b)
+  claim result.fits(dungeon)
+
+  Placement {
+    chests: @chests.map(chest => if chest == a { b } else if chest == b { a } else { chest }),
+  }
+}
+
 // Each key's room.
 pub fn Placement.rooms(self, dungeon: Dungeon) -> List<RoomId> {
   claim result.size == @chests.size

@@ -1,0 +1,85 @@
+// Exchanges keys between chests to bring the backtracking toward a target.
+import random
+import ./dungeon { ChestId, Dungeon, KeyId }
+import ./placement { Placement }
+import ./plan { Plan, Target }
+import ./tester { OutOfTests, Tester }
+
+// The search stops once it has drawn each possible exchange about this often with no gain.
+const draws_per_exchange = 50
+const chance_of_another_exchange = 0.3
+
+// Returns the best plan that it meets. It makes no exchange that puts more keys out of reach.
+pub fn approach(
+  dungeon: Dungeon,
+  target: Target,
+  first: Plan,
+  seed: u32,
+  edit tester: Tester,
+) -> Plan {
+  proved require first.is_sound(dungeon)
+  claim result.is_sound(dungeon)
+  claim result.distance_from(target) <= first.distance_from(target)
+  claim result.out_of_reach.size <= first.out_of_reach.size
+
+  keys = dungeon.loose_keys()
+  chests = dungeon.free_chests()
+  patience = draws_per_exchange * keys.size * chests.size
+  var rng = random.new(seed), current = first, best = first, draws_since_gain = 0
+  while flaws(best, target) > (0, 0) and draws_since_gain < patience {
+    invariant current.is_sound(dungeon) and best.is_sound(dungeon)
+
+    draws_since_gain += 1
+    placement = draw_exchanges(dungeon, current.placement, keys, chests, edit rng)
+    if placement.rooms(dungeon) == current.placement.rooms(dungeon) { continue }
+
+    tested = tester.try_placement(dungeon, placement) catch OutOfTests(_) { break }
+    candidate = tested else continue
+    if candidate.out_of_reach.size > current.out_of_reach.size { continue }
+    if flaws(candidate, target) < flaws(best, target) {
+      best = candidate
+      draws_since_gain = 0
+    }
+
+    setback = candidate.distance_from(target) - current.distance_from(target)
+    if rng.chance(chance_of_keeping(setback)) { current = candidate }
+  }
+
+  best
+}
+
+// Moves a loose key to a random chest, in exchange for what's there. It sometimes does that several
+// times, since keys that depend on each other may only be able to move together.
+fn draw_exchanges(
+  dungeon: Dungeon,
+  from: Placement,
+  keys: [KeyId],
+  chests: [ChestId],
+  edit rng: random.Rng,
+) -> Placement {
+  proved require from.fits(dungeon)
+  proved require every key in keys { dungeon.is_loose(key) }
+  proved require every chest in chests { dungeon.is_free(chest) }
+  claim result.fits(dungeon)
+
+  var placement = from
+  loop {
+    invariant placement.fits(dungeon)
+
+    key = keys[rng.below(keys.size)]
+    chest = chests[rng.below(chests.size)]
+    placement = placement.exchanged(dungeon, placement.chests[Int(key)], chest)
+    if not rng.chance(chance_of_another_exchange) { return placement }
+  }
+}
+
+// Lower is better, and the distance counts first.
+fn flaws(plan: Plan, target: Target) -> (Int, Int) {
+  (plan.distance_from(target), plan.out_of_reach.size)
+}
+
+// An exchange that loses ground is sometimes kept, since a better plan may be several exchanges
+// away.
+fn chance_of_keeping(setback: Int) -> F64 {
+  if setback <= 0 { 1.0 } else { 0.3 / F64(setback).powi(2) }
+}

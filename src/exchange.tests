@@ -1,0 +1,50 @@
+import ./backward
+import ./model
+import ./samples
+import ./walkthrough
+
+fn tuned(dungeon: Dungeon, target: Target, max_tests: Size = 10_000) -> (Plan, Int) {
+  var tester = Tester(dungeon, max_tests)
+  first = backward.place(dungeon, edit tester)
+  best = approach(dungeon, target, first, 1, edit tester)
+  (best, tester.tests)
+}
+
+// The backtracking of each placement that leaves every key in reach.
+fn possible_backtracking(dungeon: Dungeon) -> List<Size> {
+  model.solutions(dungeon).filter_map(chests => {
+    key_rooms = chests.map(chest => dungeon.chests[chest])
+    if not model.reachable(dungeon, key_rooms.map(room => some(room))).has_all(Set.of(key_rooms)) {
+      return none
+    }
+
+    walkthrough.play(dungeon, key_rooms)?.backtracking
+  })
+}
+
+test "on small dungeons, it gets as close as trying every placement does" {
+  for seed in 0..200 {
+    dungeon = samples.small(u32(seed))
+    target = seed % 6
+    closest =
+      possible_backtracking(dungeon).map(amount => (amount - target).abs()).min() else continue
+    expect tuned(dungeon, target).0.distance_from(target) <= closest
+  }
+}
+
+test "it meets low and high targets in a larger dungeon" {
+  target = each(5, 30, 60)
+  (plan, _) = tuned(samples.parsed(samples.winding_text(1, 40)), target)
+  expect plan.walkthrough.backtracking == target and plan.out_of_reach.is_empty()
+}
+
+test "it stops at the target, at the limit, or when it makes no progress" {
+  corridor = samples.parsed(samples.corridor(3))
+  expect tuned(corridor, 0).1 == 6  // These all went into placing the keys.
+  expect tuned(corridor, 1, max_tests: 20).1 == 20
+  expect tuned(corridor, Int.max_value()).1 <= 6 + draws_per_exchange * 3 * 3
+}
+
+test "a dungeon with no loose keys has nothing to exchange" {
+  expect tuned(samples.parsed(samples.corridor(1) + "pin k0 r0"), 9).1 == 3
+}
