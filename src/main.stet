@@ -1,14 +1,15 @@
 // keys FILE --target STEPS [--seed N] [--max-tests N]
 //
-// Places the keys in a dungeon, and prints the placement with its walkthrough.
+// Places the keys in a dungeon by the old method and the new one, and prints both results.
 import cli
 import io
 import system
+import ./backward
+import ./comparison
 import ./dungeon_file
 import ./plan { Target }
 import ./report
-import ./shuffle
-import ./tester { TestLimit }
+import ./tester { OutOfTests, TestLimit }
 
 // Places the keys in a dungeon so that the player backtracks about as much as you ask.
 data Options {
@@ -22,8 +23,8 @@ Options is cli.Cli { file as "FILE", target as "-t --target STEPS" }
 
 fn run(options: Options) {
   dungeon = dungeon_file.parse(io.read_text(options.file.path()))
-  shuffled = shuffle.until_solvable(dungeon, options.seed, options.max_tests)
-  io.write_stdout(report.text(dungeon, options.target, shuffled))
+  compared = comparison.compare(dungeon, options.target, options.seed, options.max_tests)
+  io.write_stdout(report.text(dungeon, options.target, compared))
 }
 
 fn report_error(exit_code: u8, message: Str) -> u8 {
@@ -36,6 +37,10 @@ fn main() -> u8 {
     return match failure {
       io.Error(error) => report_error(2, "{error}")
       dungeon_file.Mistake(mistake) => report_error(2, "{mistake}")
+      backward.Impossible(why) =>
+        report_error(1, "no placement can finish this dungeon: {why.reason}")
+      OutOfTests(_) =>
+        report_error(3, "neither method found a placement, so try a higher --max-tests")
     }
   }
 

@@ -1,5 +1,8 @@
 // These tests run the real main on a simulated machine.
 import server/scenarios { CommandResult, run_command }
+import ./model
+import ./playtest
+import ./samples
 
 // Runs a test's commands on a machine that has this text in a file named dungeon.
 fn with_dungeon(text: Str, scene: fn()) {
@@ -14,5 +17,75 @@ test "a file that's missing or has a mistake exits with 2" with scenarios {
   with_dungeon("start", () => {
     expect run_command("dungeon -t 0") == failure(2, "line 1: expected start ROOM")
     expect run_command("x -t 0") == failure(2, "\"x\": no such file or folder")
+  })
+}
+
+test "a wrong option exits with 2" with scenarios {
+  with_dungeon(samples.castle, () => {
+    for options in ["", "-t -1", "-t 1 --max-tests 0", "-t 1 --seed 4294967296"] {
+      outcome = run_command("dungeon {options}")
+      expect outcome.exit_code == 2 and outcome.stdout == ""
+    }
+  })
+}
+
+test "an impossible dungeon exits with 1" with scenarios {
+  with_dungeon(samples.corridor(1) + "chest r1", () => {
+    reason = "too few of its chests come before the locked doors"
+    expect run_command("dungeon -t 0")
+      == failure(1, "no placement can finish this dungeon: {reason}")
+  })
+}
+
+test "running out of tests exits with 3, unless only the old method did" with scenarios {
+  with_dungeon(samples.corridor(20), () => {
+    expect run_command("dungeon -t 0 --max-tests 22")
+      == failure(3, "neither method found a placement, so try a higher --max-tests")
+
+    outcome = run_command("dungeon -t 0 --max-tests 23")
+    expect outcome.exit_code == 0 and outcome.stdout.starts_with("""
+      == Old method: shuffle until solvable ==
+      Tests: 23
+      None of its shuffles could be finished.
+
+      == New method: place backward, then exchange ==
+      Tests: 23 (23 to place, 0 to exchange)
+      Backtracking: 0 of 20 steps, on target
+      """)
+  })
+}
+
+test "a result that builds on the old placement says so" with scenarios {
+  with_dungeon(samples.castle, () => {
+    expect run_command("dungeon -t 4 --max-tests 7").stdout.contains("carried on from that one")
+    expect not run_command("dungeon -t 4").stdout.contains("carried on")
+  })
+}
+
+test "a seed repeats its results, and another gives others" with scenarios {
+  with_dungeon(samples.castle, () => {
+    first = run_command("dungeon -t 8 --seed 7")
+    expect first.exit_code == 0 and first == run_command("dungeon -t 8 --seed 7")
+    expect first != run_command("dungeon -t 8 --seed 8")
+  })
+}
+
+test "what's printed keeps every rule" (seed: u32, amount: u8) with scenarios {
+  drawing = samples.small_text(seed)
+  target = Int(amount % 8)
+  with_dungeon(drawing, () => {
+    outcome = run_command("dungeon --target {target} --seed {seed}")
+    if model.solutions(samples.parsed(drawing)).is_empty() {
+      expect outcome.exit_code == 1 and outcome.stdout == ""
+      return
+    }
+
+    expect outcome.exit_code == 0
+    (old_text, some(new_text)) =
+      outcome.stdout.cut_text("== New") else panic("a section is missing")
+    new_miss = (playtest.check_section(drawing, new_text) - target).abs()
+    if not old_text.contains("None of its shuffles") {
+      expect new_miss <= (playtest.check_section(drawing, old_text) - target).abs()
+    }
   })
 }

@@ -1,13 +1,16 @@
 // Words the results for a student.
 import unicode
+import ./comparison { Comparison, Searched }
 import ./dungeon { Dungeon, KeyId, RoomId }
 import ./plan { Plan, Target }
 import ./shuffle { Shuffled }
 
-pub fn text(dungeon: Dungeon, target: Target, shuffled: Shuffled) -> Text {
-  proved require shuffled.is_sound(dungeon)
+pub fn text(dungeon: Dungeon, target: Target, comparison: Comparison) -> Text {
+  proved require comparison.is_sound(dungeon) and comparison.is_no_worse(target)
 
-  old_section(dungeon, target, shuffled)
+  old_section(dungeon, target, comparison.shuffled)
+    + "\n"
+    + new_section(dungeon, target, comparison.searched)
 }
 
 fn old_section(dungeon: Dungeon, target: Target, shuffled: Shuffled) -> Text {
@@ -18,8 +21,20 @@ fn old_section(dungeon: Dungeon, target: Target, shuffled: Shuffled) -> Text {
   heading + plan_text(dungeon, target, plan)
 }
 
+fn new_section(dungeon: Dungeon, target: Target, searched: Searched) -> Text {
+  proved require searched.plan.is_sound(dungeon)
+
+  (placing, exchanging) = (searched.tests_to_place, searched.tests_to_exchange)
+  var section = "== New method: place backward, then exchange ==\n"
+  section.add("Tests: {placing + exchanging} ({placing} to place, {exchanging} to exchange)\n")
+  if searched.is_based_on_old {
+    section.add("It couldn't match the old placement by itself, so it carried on from that one.\n")
+  }
+
+  section + plan_text(dungeon, target, searched.plan)
+}
+
 fn plan_text(dungeon: Dungeon, target: Target, plan: Plan) -> Text {
-  // Every plan that's shown comes through here.
   proved require plan.is_sound(dungeon)
 
   """

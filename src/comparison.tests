@@ -1,0 +1,25 @@
+import ./old_module { OldDungeon }
+import ./samples
+
+test "the new method's tests are its calls of the C tester" {
+  searched = compare(samples.parsed(samples.castle), each(0, 9, 99), 1, each(3, 20, 500)).searched
+  expect searched.tests_to_place + searched.tests_to_exchange == OldDungeon.test.calls.size
+}
+
+test "the new method solves a corridor that defeats the old one" {
+  comparison = compare(samples.parsed(samples.corridor(20)), 0, 1, 10_000)
+  expect comparison.shuffled == Shuffled { plan: none, tests: 10_000 }
+  expect comparison.searched.tests_to_place == 23 and not comparison.searched.is_based_on_old
+}
+
+// With 7 tests the search can place the castle's keys but not exchange them, and with 2 it can do
+// neither.
+test "a lucky shuffle is kept when the search has too few tests to match it" {
+  comparison = compare(samples.parsed(samples.castle), 4, 1, each(2, 7))
+  expect comparison.searched.is_based_on_old
+    and comparison.searched.plan == comparison.shuffled.plan
+}
+
+test "running out of tests isn't reported as an impossible dungeon" {
+  expect compare(samples.parsed(samples.corridor(20)), 0, 1, 22) fails OutOfTests {}
+}
