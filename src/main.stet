@@ -24,7 +24,8 @@ Options is cli.Cli { file as "FILE", target as "-t --target STEPS" }
 fn run(options: Options) {
   dungeon = dungeon_file.parse(io.read_text(options.file.path()))
   compared = comparison.compare(dungeon, options.target, options.seed, options.max_tests)
-  io.write_stdout(report.text(dungeon, options.target, compared))
+  results = report.text(dungeon, options.target, compared)
+  io.with_stdout(add => add(results))
 }
 
 fn report_error(exit_code: u8, message: Str) -> u8 {

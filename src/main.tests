@@ -89,3 +89,11 @@ test "what's printed keeps every rule" (seed: u32, amount: u8) with scenarios {
     }
   })
 }
+
+test "a reader that goes away ends the tool with 141" with scenarios {
+  with_dungeon(samples.castle, () => {
+    process = scenarios.start_command("dungeon -t 8")
+    process.close_output()
+    expect process.wait_for_exit(1m) == 141
+  })
+}

@@ -49,7 +49,8 @@ fn plan_text(dungeon: Dungeon, target: Target, plan: Plan) -> Text {
 
 fn backtracking_text(plan: Plan, target: Target) -> Text {
   backtracking = plan.walkthrough.backtracking
-  amount = "{backtracking} of {plan.walkthrough.steps.size.with_noun("step", "steps")}"
+  steps = plan.walkthrough.steps.size
+  amount = "{backtracking} of {steps} {if steps == 1 { "step" } else { "steps" }}"
   if backtracking == target { return "{amount}, on target" }
   side = if backtracking > target { "over" } else { "under" }
   "{amount}, {plan.distance_from(target)} {side} the target of {target}"

@@ -1,6 +1,30 @@
 #!/bin/sh
-# Runs the built program, $PROGRAM, in an empty folder.
+# Runs the built program, $PROGRAM, with its C module, in an empty folder.
 set -eu
 
-printf 'start a\ngoal c\ndoor a b\ndoor a c red\n' > dungeon
-"$PROGRAM" dungeon --target 1 | grep -q "unlock the red door, go to c"
+expect_text() {
+  grep -qF -- "$1" out || { echo "expected '$1', but got: $(head -n 20 out)"; exit 1; }
+}
+
+printf 'start a\ngoal c\ndoor a b\ndoor a c red\n' > small
+"$PROGRAM" small --target 1 > out
+expect_text 'unlock the red door, go to c'
+expect_text 'Backtracking: 1 of 3 steps, on target'
+
+# This has as many keys as the default limit on tests allows, and only one placement works.
+awk 'BEGIN {
+  print "start r0\ngoal r9997"
+  for (room = 1; room <= 9997; room++) print "door r" room - 1, "r" room, "k" room
+}' > corridor
+"$PROGRAM" corridor --target 0 > out
+expect_text 'None of its shuffles could be finished.'
+expect_text 'Tests: 10000 (10000 to place, 0 to exchange)'
+expect_text 'Backtracking: 0 of 9997 steps, on target'
+
+# A thousand rooms, where each leads to two more and every third is locked.
+awk 'BEGIN {
+  print "start r1\ngoal r999"
+  for (room = 2; room <= 1000; room++) print "door r" int(room / 2), "r" room, (room % 3 ? "" : "k" room)
+}' > branching
+"$PROGRAM" branching --target 300 > out
+sed -n '/^== New/,$p' out | grep -q '^Backtracking: 300 of .* on target$'
