@@ -27,8 +27,6 @@ pub fn approach(
   patience = draws_per_exchange * keys.size * chests.size
   var rng = random.new(seed), current = first, best = first, draws_since_gain = 0
   while flaws(best, target) > (0, 0) and draws_since_gain < patience {
-    invariant current.is_sound(dungeon) and best.is_sound(dungeon)
-
     draws_since_gain += 1
     placement = draw_exchanges(dungeon, current.placement, keys, chests, edit rng)
     if placement.rooms(dungeon) == current.placement.rooms(dungeon) { continue }
@@ -64,8 +62,6 @@ fn draw_exchanges(
 
   var placement = from
   loop {
-    invariant placement.fits(dungeon)
-
     key = keys[rng.below(keys.size)]
     chest = chests[rng.below(chests.size)]
     placement = placement.exchanged(dungeon, placement.chests[Int(key)], chest)

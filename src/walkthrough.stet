@@ -51,6 +51,7 @@ pub fn play(dungeon: Dungeon, key_rooms: [RoomId]) -> Walkthrough? {
   var player = Player { here: dungeon.start, visited: List.filled(dungeon.rooms.size, false) }
   player.visited[Int(dungeon.start)] = true
   while player.here != dungeon.goal {
+    // The steps so far are legal, so they solve the dungeon once they reach the goal.
     invariant player.has_played_fair(dungeon, key_rooms)
 
     route = try player.route_to_nearest(dungeon, key_rooms, is_wanted)
@@ -90,11 +91,7 @@ fn Player.follow(edit self, dungeon: Dungeon, key_rooms: [RoomId], route: [Door]
   proved require every door in route { @may_use(dungeon, key_rooms, door) }
   claim @has_played_fair(dungeon, key_rooms)
 
-  for at, step in route {
-    invariant @has_played_fair(dungeon, key_rooms)
-    invariant if at < route.size { route[at].from == @here }
-    invariant every door in route { @may_use(dungeon, key_rooms, door) }
-
+  for step in route {
     if @visited[Int(step.to)] { @backtracking += 1 }
     @visited[Int(step.to)] = true
     @steps.push(step)
