@@ -1,5 +1,5 @@
 // Slow and obvious versions of the rules. They call none of the code that they check.
-import ./dungeon { ChestId, Dungeon, RoomId }
+import ./dungeon { ChestId, Door, Dungeon, RoomId }
 
 pub fn reachable(dungeon: Dungeon, key_rooms: [RoomId?]) -> Set<RoomId> {
   var reached = Set.of([dungeon.start])
@@ -37,4 +37,43 @@ pub fn solutions(dungeon: Dungeon) -> List<List<ChestId>> {
   }
 
   deals.filter(deal => can_finish(dungeon, deal.map(chest => dungeon.chests[chest])))
+}
+
+// The doors that a player who has been in these rooms can open, both ways and in the file's order.
+fn open_doors(dungeon: Dungeon, key_rooms: [RoomId], visited: Set<RoomId>) -> List<Door> {
+  var open = List<Door>()
+  for door in dungeon.doors.drawn {
+    if door.key is some(key) and not visited.has(key_rooms[Int(key)]) { continue }
+    open.extend([door, Door { ..door, from: door.to, to: door.from }])
+  }
+
+  open
+}
+
+// Finds the rooms that are one step from a wanted room, then two, and so on. It returns the first
+// door that leads from here to a room that's nearer.
+fn first_step_toward(wanted: Set<RoomId>, here: RoomId, doors: [Door]) -> Door? {
+  var near = wanted
+  for _ in doors {
+    inward = doors.filter(door => near.has(door.to) and not near.has(door.from))
+    if inward.is_empty() { break }
+    if inward.first_where(door => door.from == here) is some(door) { return door }
+    near.extend(inward.map(door => door.from))
+  }
+
+  none
+}
+
+// The steps of a player who looks afresh for the nearest key, or the goal, before each one.
+pub fn walk(dungeon: Dungeon, key_rooms: [RoomId]) -> List<Door>? {
+  var here = dungeon.start, visited = Set.of([here]), steps = List<Door>()
+  while here != dungeon.goal {
+    wanted = Set.of(key_rooms + [dungeon.goal]).difference(visited)
+    step = try first_step_toward(wanted, here, open_doors(dungeon, key_rooms, visited))
+    steps.push(step)
+    visited.add(step.to)
+    here = step.to
+  }
+
+  steps
 }

@@ -36,6 +36,29 @@ pub fn small_text(seed: u32) -> Text {
   text
 }
 
+// Has up to 20 rooms and 9 keys, with many loops, rooms with many doors, and keys for several
+// doors. Its doors come in any order, and are drawn either way round.
+pub fn tangled_text(seed: u32) -> Text {
+  var rng = random.new(seed), doors = List<Text>(), keys = Set<Text>()
+  rooms = rng.between(6, 20)
+  for door in 1..rooms + rng.below(rooms) {
+    to = if door < rooms { door } else { rng.between(1, rooms - 1) }
+    from = rng.below(to)
+    key = if rng.chance(0.5) { "k{rng.below(9)}" } else { "" }
+    ends = if rng.chance(0.5) { "r{from} r{to}" } else { "r{to} r{from}" }
+    doors.push("door {ends} {key}\n")
+    if key != "" { keys.add(key) }
+  }
+
+  rng.shuffle(edit doors)
+  var text = "start r0\ngoal r{rooms - 1}\n{doors.join("")}"
+  for key in keys {
+    if rng.chance(0.15) { text.add("pin {key} r{rng.below(rooms)}\n") }
+  }
+
+  text
+}
+
 // A winding dungeon with a few loops. About every third room is behind a lock of its own.
 pub fn winding_text(seed: u32, rooms: Size) -> Text {
   var rng = random.new(seed), text = "start r0\ngoal r{rooms - 1}\n"

@@ -42,3 +42,38 @@ test "the player finishes whenever that's possible" (seed: u32) {
   key_rooms = dungeon.keys.map(_ => RoomId(rng.below(dungeon.rooms.size)))
   expect (play(dungeon, key_rooms) is not none) == model.can_finish(dungeon, key_rooms)
 }
+
+test "a room's many doors don't make a far key seem near" {
+  hub = "start a\ngoal z\ndoor a hub\ndoor a b\ndoor hub c\ndoor hub d\ndoor hub e\ndoor e z red"
+  expect played("{hub}\ndoor b z blue", ["e", "b"]) == "b z: 0"
+}
+
+test "the player takes a model's route, door for door" {
+  var longest = 0
+  for number in 0..500 {
+    seed = u32(number)
+    var rng = random.stream(seed, 1)
+    for dungeon in [samples.small(seed), samples.parsed(samples.tangled_text(seed))] {
+      key_rooms = dungeon.keys.map(_ => RoomId(rng.below(dungeon.rooms.size)))
+      steps = play(dungeon, key_rooms)?.steps
+      expect steps == model.walk(dungeon, key_rooms)
+      longest = max(longest, steps?.size else 0)
+    }
+  }
+
+  expect longest > 15  // The samples have walks of many legs.
+}
+
+test "the player takes a model's route through a large dungeon" (seed: u32) {
+  dungeon = samples.parsed(samples.winding_text(seed, 60))
+  var rng = random.stream(seed, 1), key_rooms = List<RoomId>()
+
+  // Each key goes in a room that the earlier keys open, so the walk is a long one.
+  for key in 0..dungeon.keys.size {
+    so_far = List.filled_by(dungeon.keys.size, at => key_rooms.get(at))
+    key_rooms.push(rng.choice(model.reachable(dungeon, so_far).keys()) else panic("the start"))
+  }
+
+  walkthrough = play(dungeon, key_rooms) else panic("every key is in reach")
+  expect walkthrough.steps == model.walk(dungeon, key_rooms)
+}
