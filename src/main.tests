@@ -83,9 +83,9 @@ test "what's printed keeps every rule" (seed: u32, amount: u8) with scenarios {
     expect outcome.exit_code == 0
     (old_text, some(new_text)) =
       outcome.stdout.cut_text("== New") else panic("a section is missing")
-    new_miss = (playtest.check_section(drawing, new_text) - target).abs()
+    new_miss = (playtest.check_section(drawing, new_text).backtracking - target).abs()
     if not old_text.contains("None of its shuffles") {
-      expect new_miss <= (playtest.check_section(drawing, old_text) - target).abs()
+      expect new_miss <= (playtest.check_section(drawing, old_text).backtracking - target).abs()
     }
   })
 }

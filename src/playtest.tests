@@ -47,34 +47,81 @@ fn check_keys(drawing: Str, section: Str) -> Map<Text, Text> {
   rooms
 }
 
-// Checks one method's keys and walkthrough, and returns its backtracking.
-pub fn check_section(drawing: Str, section: Str) -> Int {
+// The place among the doors of the first that joins two rooms, and that these keys can open.
+fn open_door(doors: [List<Str>], from: Str, to: Str, held: Set<Text>) -> Int? {
+  doors.find_where(door => {
+    ((door[0] == from and door[1] == to) or (door[0] == to and door[1] == from))
+      and (door.size == 2 or held.has(door[2]))
+  })
+}
+
+// The keys that a player could get, even by walking on past the goal.
+fn keys_in_reach(drawing: Str, key_rooms: Map<Text, Text>) -> Set<Text> {
+  doors = statements(drawing, "door")
+  var reached = Set.of([Text(statements(drawing, "start")[0][0])]), held = Set<Text>()
+  loop {
+    held.extend(key_rooms.filter_map((key, room) => if reached.has(room) { key } else { none }))
+    door = doors.first_where(door => {
+      reached.has(door[0]) != reached.has(door[1]) and (door.size == 2 or held.has(door[2]))
+    }) else return held
+
+    reached.extend([Text(door[0]), Text(door[1])])
+  }
+}
+
+fn check_marks(drawing: Str, section: Str, key_rooms: Map<Text, Text>) {
+  in_reach = keys_in_reach(drawing, key_rooms)
+  pins = statements(drawing, "pin")
+  for line in lines_under(section, "Keys") {
+    [key, "in", ..] = line.words().list() else continue
+    expect line.contains("(pinned)") == pins.any(pin => pin[0] == key)
+    expect line.contains("(out of reach)") == not in_reach.has(key)
+  }
+}
+
+// What a student reads in one method's section. `entered` has a room for each step.
+pub data Reading { key_rooms: Map<Text, Text>, entered: List<Text>, backtracking: Int }
+
+// Checks one method's keys and walkthrough.
+pub fn check_section(drawing: Str, section: Str) -> Reading {
   key_rooms = check_keys(drawing, section)
-  doors = Set.of(statements(drawing, "door").map(door => door.join(" ")))
-  var here = Text(statements(drawing, "start")[0][0]), held = Set<Text>()
-  var visited = Set.of([here]), steps = 0, backtracking = 0
-  for line in lines_under(section, "Walkthrough") {
+  check_marks(drawing, section, key_rooms)
+  doors = statements(drawing, "door")
+  goal = statements(drawing, "goal")[0][0]
+  var here = Text(statements(drawing, "start")[0][0]), held = Set<Text>(), unlocked = Set<Int>()
+  var visited = Set.of([here]), entered = List<Text>(), backtracking = 0
+  for number, line in lines_under(section, "Walkthrough") {
+    expect line.starts_with(if number == 0 { "start in " } else { "{number}." })
+    var key_used: Str? = none
     for action in (line.cut('.').1 else line).split(',') {
       match action.words().list() {
-        ["start", "in", room] => expect steps == 0 and room == here
-        ["unlock", "the", key, "door"] => expect held.has(key)
+        ["start", "in", room] => expect entered.is_empty() and room == here
+        ["unlock", "the", key, "door"] => {
+          expect held.has(key) and key_used is none
+          key_used = key
+        }
         ["take", "the", key, "key"] => expect key_rooms.get(key) == here and held.add(key)
         [verb, "to", room] => {
-          expect ["{here} {room}", "{room} {here}"].any(
-            door => doors.has(door) or held.any(key => doors.has("{door} {key}"))
-          )
+          expect here != goal
+          door = open_door(doors, here, room, held) else panic("no open door leads there")
+
+          // Each locked door is unlocked as it's first passed, and never again.
+          expect key_used.take() == if unlocked.add(door) { doors[door].get(2) } else { none }
           is_new = visited.add(room)
           expect verb == if is_new { "go" } else { "back" }
           backtracking += Int(not is_new)
-          steps += 1
+          entered.push(room)
           here = room
         }
         else => panic("a walkthrough has an unknown action")
       }
     }
+
+    expect entered.size == number and key_used is none
+    expect key_rooms.all((key, room) => held.has(key) == visited.has(room))
   }
 
-  expect here == statements(drawing, "goal")[0][0]
-  expect section.contains("Backtracking: {backtracking} of {steps} step")
-  backtracking
+  expect here == goal
+  expect section.contains("Backtracking: {backtracking} of {entered.size} step")
+  Reading { key_rooms, entered, backtracking }
 }

@@ -1,3 +1,6 @@
+import ./comparison
+import ./model
+import ./playtest
 import ./samples
 import ./shuffle
 
@@ -41,4 +44,78 @@ test "a door is unlocked once, and a key is taken once" {
 
 test "a dungeon may have no keys" {
   expect shown("start a\ngoal b\ndoor a b", 0).contains("Keys:\n  none\n")
+}
+
+test "each door that a key opens is unlocked once, from whichever side" {
+  drawing = "start a\ngoal z\ndoor a b red\ndoor a c red\ndoor c z blue\npin red a\nchest b"
+  expect shown(drawing, 0).ends_with("""
+    Walkthrough:
+          start in a, take the red key
+      1.  unlock the red door, go to b, take the blue key
+      2.  back to a
+      3.  unlock the red door, go to c
+      4.  unlock the blue door, go to z
+
+    """)
+}
+
+test "every key that's out of reach is marked, but not one beyond the goal" {
+  drawing = """
+    start a
+    goal z
+    door a z
+    door z yard
+    door a vault red
+    door vault crypt blue
+    door vault well jade
+    door vault pit gold
+    pin red vault
+    pin blue yard
+    pin jade crypt
+    chest pit
+    """
+
+  expect shown(drawing, 0).contains("""
+    Keys:
+      red   in vault  (pinned)        (out of reach)
+      blue  in yard   (pinned)
+      jade  in crypt  (pinned)        (out of reach)
+      gold  in pit    (out of reach)
+
+    """)
+}
+
+// Follows a section by the drawing's text, and compares its route with the model's.
+fn check_printed(drawing: Str, target: Int, section: Str) {
+  reading = playtest.check_section(drawing, section)
+  dungeon = samples.parsed(drawing)
+  key_rooms = dungeon.keys.map(key => {
+    RoomId(dungeon.rooms.find(reading.key_rooms[key.name]) else panic("no such room"))
+  })
+
+  steps = model.walk(dungeon, key_rooms) else panic("the placement can't be finished")
+  expect reading.entered == steps.map(step => dungeon.rooms[step.to])
+
+  excess = reading.backtracking - target
+  expect section.contains(", on target\n") == (excess == 0)
+  expect section.contains(", {excess} over the target of {target}\n") == (excess > 0)
+  expect section.contains(", {-excess} under the target of {target}\n") == (excess < 0)
+}
+
+test "both methods' keys, marks and walkthroughs are true to the drawing" {
+  var with_several_marks = 0
+  for seed in 0..200 {
+    for drawing in [samples.small_text(u32(seed)), samples.tangled_text(u32(seed))] {
+      dungeon = samples.parsed(drawing)
+      target = seed % 8
+      compared = comparison.compare(dungeon, target, u32(seed), 30) catch _ { continue }
+      (old_text, some(new_text)) =
+        text(dungeon, target, compared).cut_text("== New") else panic("a section is missing")
+      check_printed(drawing, target, new_text)
+      if compared.shuffled.plan is not none { check_printed(drawing, target, old_text) }
+      if old_text.count("(out of reach)") > 1 { with_several_marks += 1 }
+    }
+  }
+
+  expect with_several_marks > 10
 }
