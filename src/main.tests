@@ -1,6 +1,7 @@
 // These tests run the real main on a simulated machine.
 import server/scenarios { CommandResult, run_command }
 import ./model
+import ./old_module { OldDungeon }
 import ./playtest
 import ./samples
 
@@ -87,6 +88,41 @@ test "what's printed keeps every rule" (seed: u32, amount: u8) with scenarios {
     if not old_text.contains("None of its shuffles") {
       expect new_miss <= (playtest.check_section(drawing, old_text).backtracking - target).abs()
     }
+  })
+}
+
+// The numbers in each "Tests:" line. The old method's comes first.
+fn printed_counts(options: Str) -> List<Int> {
+  lines = run_command("dungeon {options}").stdout.lines().filter(line => line.starts_with("Tests:"))
+  lines.join(" ").words().filter_map(word => word.trim_prefix("(").to_int())
+}
+
+test "the old method's printed count is the lowest limit that it succeeds with" with scenarios {
+  with_dungeon(samples.corridor(4), () => {
+    options = "-t 0 --seed {each(1..6)}"
+    needed = printed_counts(options)[0]
+    expect run_command("dungeon {options} --max-tests {needed}").stdout
+      .contains("solvable ==\nTests: {needed}\nBacktracking")
+
+    // With fewer than seven tests, the new method can't place the keys either.
+    one_short = run_command("dungeon {options} --max-tests {needed - 1}")
+    if needed - 1 < 7 {
+      expect one_short.exit_code == 3
+    } else {
+      expect one_short.stdout.contains("Tests: {needed - 1}\nNone of its shuffles")
+    }
+  })
+}
+
+test "the new method's printed counts are its calls of the C tester" with scenarios {
+  with_dungeon(samples.castle, () => {
+    limit = each(3, 7, 20, 500)
+    [_, total, placing, exchanging] =
+      printed_counts("-t {each(0, 9, 99)} --max-tests {limit}") else panic("a count is missing")
+
+    // Placing the castle's four loose keys takes seven tests.
+    expect total == OldDungeon.test.calls.size and total <= limit
+    expect placing == min(limit, 7) and exchanging == total - placing
   })
 }
 
