@@ -26,6 +26,41 @@ test "a dungeon is refused only if no placement finishes it" {
   expect refused > 0 and revised > 0  // The samples reach the hard cases.
 }
 
+test "with up to nine keys and no chest to spare, it refuses just the dungeons that a model does" {
+  var refused = 0, placed_with_many = 0
+  for seed in 0..400 {
+    text = samples.scarce_text(u32(seed))
+    dungeon = samples.parsed(text)
+    if dungeon.free_chests().size > dungeon.loose_keys().size { continue }  // It has no loose keys.
+    has_many = dungeon.loose_keys().size > 4
+    (plan, _) = placed(text) catch Impossible(_) {
+      expect not model.has_solution(dungeon)
+      refused += Int(has_many)
+      continue
+    }
+
+    expect model.has_solution(dungeon) and model.can_finish(dungeon, plan.placement.rooms(dungeon))
+    placed_with_many += Int(has_many)
+  }
+
+  expect refused > 20 and placed_with_many > 20
+}
+
+test "a dungeon that's built around a solution is never refused" {
+  var revised = 0
+  for seed in 0..400 {
+    keys = 5 + seed % 16
+    text = samples.solvable_text(u32(seed), keys)
+    (plan, tests) = placed(text)
+    dungeon = samples.parsed(text)
+    expect Placement.checked(dungeon, plan.placement.chests) is not none
+    expect model.can_finish(dungeon, plan.placement.rooms(dungeon))
+    if tests > keys + 3 { revised += 1 }
+  }
+
+  expect revised > 100  // The search had to back out of dead ends.
+}
+
 test "with a chest in each room, it takes a test for each key and three more" (seed: u32) {
   (plan, tests) = placed(samples.winding_text(seed, 40))
   expect tests == plan.placement.chests.size + 3 and plan.out_of_reach.is_empty()

@@ -23,3 +23,17 @@ test "a lucky shuffle is kept when the search has too few tests to match it" {
 test "running out of tests isn't reported as an impossible dungeon" {
   expect compare(samples.parsed(samples.corridor(20)), 0, 1, 22) fails OutOfTests {}
 }
+
+test "there's a result whenever the old shuffle finds one, however few tests are allowed" {
+  var shuffled = 0
+  for seed in 0..300 {
+    dungeon = samples.parsed(samples.scarce_text(u32(seed)))
+    max_tests = [1, 2, 5, 12, 100][seed % 5]
+    alone = shuffle.until_solvable(dungeon, u32(seed), max_tests)
+    if alone.plan is none { continue }
+    expect compare(dungeon, 3, u32(seed), max_tests).shuffled == alone
+    shuffled += 1
+  }
+
+  expect shuffled > 100
+}

@@ -39,6 +39,33 @@ pub fn solutions(dungeon: Dungeon) -> List<List<ChestId>> {
   deals.filter(deal => can_finish(dungeon, deal.map(chest => dungeon.chests[chest])))
 }
 
+// Says whether there's a solution, for more keys than `solutions` can take. It plays the dungeon,
+// and tries each loose key in the next chest that the player comes to. There have to be as many
+// free chests as loose keys, so that none is left empty.
+pub fn has_solution(dungeon: Dungeon) -> Bool {
+  key_rooms = dungeon.keys.map(key => key.pin.map(chest => dungeon.chests[chest]))
+  var empty = List<RoomId>()
+  for chest: ChestId, room in dungeon.chests {
+    if dungeon.keys.all(key => key.pin != chest) { empty.push(room) }
+  }
+
+  can_be_completed(dungeon, key_rooms, empty)
+}
+
+fn can_be_completed(dungeon: Dungeon, key_rooms: [RoomId?], empty: [RoomId]) -> Bool {
+  reached = reachable(dungeon, key_rooms)
+  if reached.has(dungeon.goal) { return true }
+  next = empty.find_where(room => reached.has(room)) else return false
+  for key, room in key_rooms {
+    if room is not none { continue }
+    var with_key = copy key_rooms
+    with_key[key] = empty[next]
+    if can_be_completed(dungeon, with_key, empty[..next] + empty[next + 1..]) { return true }
+  }
+
+  false
+}
+
 // The doors that a player who has been in these rooms can open, both ways and in the file's order.
 fn open_doors(dungeon: Dungeon, key_rooms: [RoomId], visited: Set<RoomId>) -> List<Door> {
   var open = List<Door>()

@@ -59,6 +59,39 @@ pub fn tangled_text(seed: u32) -> Text {
   text
 }
 
+// Some placement finishes this dungeon, but it's hard to find. There's exactly one chest for each
+// key. The keys to the goal each have a chest before their door, and the other keys open side rooms
+// that would waste those chests. Some keys open several doors, and some are pinned.
+pub fn solvable_text(seed: u32, keys: Size) -> Text {
+  var rng = random.new(seed), lines = List<Text>(), rooms = 1, side_rooms = 0
+  for key in 0..keys {
+    if rng.chance(0.4) {
+      lines.push("door r{rng.below(rooms)} side{side_rooms} k{key}")
+      side_rooms += 1
+      continue
+    }
+
+    room = rng.between(max(rooms - 3, 0), rooms - 1)
+    lines.push(if rng.chance(0.15) { "pin k{key} r{room}" } else { "chest r{room}" })
+    for _ in 0..rng.between(1, 2) {
+      lines.push("door r{rng.between(max(rooms - 2, 0), rooms - 1)} r{rooms} k{key}")
+      rooms += 1
+    }
+  }
+
+  for _ in 0..side_rooms { lines.push("chest r{rooms - 1}") }
+  rng.shuffle(edit lines)
+  "start r0\ngoal r{rooms - 1}\n{lines.join("\n")}\n"
+}
+
+// A tangled dungeon with one chest for each loose key. Many of these have no solution.
+pub fn scarce_text(seed: u32) -> Text {
+  var rng = random.stream(seed, 2), text = tangled_text(seed)
+  dungeon = parsed(text)
+  for _ in dungeon.loose_keys() { text.add("chest r{rng.below(dungeon.rooms.size)}\n") }
+  text
+}
+
 // A winding dungeon with a few loops. About every third room is behind a lock of its own.
 pub fn winding_text(seed: u32, rooms: Size) -> Text {
   var rng = random.new(seed), text = "start r0\ngoal r{rooms - 1}\n"
