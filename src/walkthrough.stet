@@ -15,12 +15,14 @@ spec fn has_visited(start: RoomId, steps: [Door], room: RoomId) -> Bool {
 }
 
 // **Keys come before their doors.** Each step goes from where the player is, through a door that
-// was drawn. If that's locked, the player has already been in its key's room.
+// was drawn. If that's locked, the player has already been in its key's room. No step leaves
+// the goal, so the walk ends on first entering it.
 spec fn is_legal(dungeon: Dungeon, key_rooms: [RoomId], steps: [Door]) -> Bool {
   step = steps.last() else return true
   before = steps[..steps.size - 1]
   is_legal(dungeon, key_rooms, before)
     and step.from == room_after(dungeon.start, before)
+    and step.from != dungeon.goal
     and is_among(step, dungeon.doors.drawn)
     and if step.key is some(key) {
       key_rooms.get(Int(key)) is some(room) and has_visited(dungeon.start, before, room)
@@ -38,6 +40,25 @@ pub spec fn Walkthrough.solves(self, dungeon: Dungeon, key_rooms: [RoomId]) -> B
   is_legal(dungeon, key_rooms, @steps)
     and room_after(dungeon.start, @steps) == dungeon.goal
     and @backtracking == revisits(dungeon.start, @steps)
+}
+
+// A walkthrough is in the goal's room at its end, and never before.
+pub proof fn ends_on_entering_goal(dungeon: Dungeon, key_rooms: [RoomId], walk: Walkthrough) {
+  require walk.solves(dungeon, key_rooms)
+  claim walk.steps.is_empty() == (dungeon.start == dungeon.goal)
+  claim every at, step in walk.steps { (step.to == dungeon.goal) == (at == walk.steps.size - 1) }
+
+  stays_out_of_goal(dungeon, key_rooms, walk.steps)
+}
+
+proof fn stays_out_of_goal(dungeon: Dungeon, key_rooms: [RoomId], steps: [Door]) {
+  require is_legal(dungeon, key_rooms, steps)
+  claim steps.is_empty() or dungeon.start != dungeon.goal
+  claim every at in 0..steps.size - 1 { steps[at].to != dungeon.goal }
+
+  if not steps.is_empty() {
+    stays_out_of_goal(dungeon, key_rooms, steps[..steps.size - 1])
+  }
 }
 
 // Returns none if the player gets stuck.
@@ -67,6 +88,7 @@ spec fn Player.has_played_fair(self, dungeon: Dungeon, key_rooms: [RoomId]) -> B
   is_legal(dungeon, key_rooms, @steps)
     and @here == room_after(dungeon.start, @steps)
     and @backtracking == revisits(dungeon.start, @steps)
+    and @has_been_in(dungeon.goal) == (@here == dungeon.goal)
     and every room: RoomId {
       @has_been_in(room) == has_visited(dungeon.start, @steps, room)
     }
@@ -75,7 +97,8 @@ spec fn Player.has_played_fair(self, dungeon: Dungeon, key_rooms: [RoomId]) -> B
 spec fn Player.has_been_in(self, room: RoomId) -> Bool { @visited.get(Int(room)) == true }
 
 spec fn Player.may_use(self, dungeon: Dungeon, key_rooms: [RoomId], door: Door) -> Bool {
-  is_among(door, dungeon.doors.drawn)
+  door.from != dungeon.goal
+    and is_among(door, dungeon.doors.drawn)
     and if door.key is some(key) { key_rooms.get(Int(key)) is some(room) and @has_been_in(room) }
 }
 
@@ -112,6 +135,7 @@ fn Player.route_to_nearest(
   key_rooms: [RoomId],
   is_wanted: [Bool],
 ) -> List<Door>? {
+  proved require is_wanted.get(Int(dungeon.goal)) == true and not @has_been_in(dungeon.goal)
   claim if result is some(route) {
     is_route(@here, route) and every door in route { @may_use(dungeon, key_rooms, door) }
   }
