@@ -58,6 +58,13 @@ pub type Doors { pub readonly drawn: List<Door>, exits: List<List<Door>> }
   claim every room, exits in @exits {
     every exit in exits { Int(exit.from) == room and is_among(exit, @drawn) }
   }
+  claim every door in @drawn {
+    is_listed(door, @exits) and is_listed(door.reversed(), @exits)
+  }
+
+spec fn is_listed(door: Door, exits: [List<Door>]) -> Bool {
+  Int(door.from) < exits.size and exits[Int(door.from)].has(door)
+}
 
 pub spec fn is_among(step: Door, drawn: [Door]) -> Bool {
   any door in drawn {
@@ -71,7 +78,11 @@ pub fn Doors.new(drawn: [Door], room_count: Size) -> Doors {
   claim result.drawn == drawn
 
   var exits = List.filled(room_count, List<Door>())
-  for door in drawn {
+  for done, door in drawn {
+    invariant every earlier in drawn[..done] {
+      is_listed(earlier, exits) and is_listed(earlier.reversed(), exits)
+    }
+
     exits[Int(door.from)].push(door)
     exits[Int(door.to)].push(door.reversed())
   }
@@ -82,6 +93,9 @@ pub fn Doors.new(drawn: [Door], room_count: Size) -> Doors {
 // The doors of a room, in the order that they were drawn, each turned to lead out of it.
 pub fn Doors.out_of(self, room: RoomId) -> [Door] {
   claim every exit in result { exit.from == room and is_among(exit, @drawn) }
+  claim every exit: Door {
+    if exit.from == room and is_among(exit, @drawn) { result.has(exit) }
+  }
 
   @exits[Int(room)]
 }

@@ -2,6 +2,9 @@
 // to the goal if that's nearer, until they enter the goal. Ties go to the door that was drawn
 // first.
 import ./dungeon { Door, Dungeon, RoomId, is_among }
+import ./reach { can_finish, confines, is_in, none_left_out, opens_from }
+
+part proofs/walkthrough
 
 // Each step is a door, turned the way that the player goes through it.
 pub data Walkthrough { steps: List<Door>, backtracking: Size }
@@ -23,10 +26,19 @@ spec fn is_legal(dungeon: Dungeon, key_rooms: [RoomId], steps: [Door]) -> Bool {
   is_legal(dungeon, key_rooms, before)
     and step.from == room_after(dungeon.start, before)
     and step.from != dungeon.goal
-    and is_among(step, dungeon.doors.drawn)
-    and if step.key is some(key) {
+    and is_open(dungeon, key_rooms, before, step)
+}
+
+spec fn is_open(dungeon: Dungeon, key_rooms: [RoomId], before: [Door], door: Door) -> Bool {
+  is_among(door, dungeon.doors.drawn)
+    and if door.key is some(key) {
       key_rooms.get(Int(key)) is some(room) and has_visited(dungeon.start, before, room)
     }
+}
+
+// Whether a room is the goal, or has a key that the player lacks.
+spec fn is_next_stop(dungeon: Dungeon, key_rooms: [RoomId], before: [Door], room: RoomId) -> Bool {
+  (room == dungeon.goal or key_rooms.has(room)) and not has_visited(dungeon.start, before, room)
 }
 
 // **Backtracking** is the number of steps into a room that the player has already been in.
@@ -51,22 +63,30 @@ pub proof fn ends_on_entering_goal(dungeon: Dungeon, key_rooms: [RoomId], walk: 
   stays_out_of_goal(dungeon, key_rooms, walk.steps)
 }
 
-proof fn stays_out_of_goal(dungeon: Dungeon, key_rooms: [RoomId], steps: [Door]) {
-  require is_legal(dungeon, key_rooms, steps)
-  claim steps.is_empty() or dungeon.start != dungeon.goal
-  claim every at in 0..steps.size - 1 { steps[at].to != dungeon.goal }
+// No walk of any kind solves a dungeon that can't be finished.
+pub proof fn needs_a_way_through(dungeon: Dungeon, key_rooms: [RoomId], walk: Walkthrough) {
+  require walk.solves(dungeon, key_rooms)
+  claim can_finish(dungeon, key_rooms)
 
-  if not steps.is_empty() {
-    stays_out_of_goal(dungeon, key_rooms, steps[..steps.size - 1])
+  prove every region: List<Bool> {
+    if confines(region, dungeon, none_left_out(key_rooms)) { is_in(region, dungeon.goal) }
+  } by {
+    stays_inside(dungeon, key_rooms, walk.steps, region)
   }
 }
 
 // Returns none if the player gets stuck.
 pub fn play(dungeon: Dungeon, key_rooms: [RoomId]) -> Walkthrough? {
   claim if result is some(walkthrough) { walkthrough.solves(dungeon, key_rooms) }
+  claim (result is not none) == can_finish(dungeon, key_rooms)
 
   var is_wanted = List.filled(dungeon.rooms.size, false)
-  for room in key_rooms { is_wanted[Int(room)] = true }
+  for done, room in key_rooms {
+    invariant every other: RoomId { is_in(is_wanted, other) == key_rooms[..done].has(other) }
+
+    is_wanted[Int(room)] = true
+  }
+
   is_wanted[Int(dungeon.goal)] = true
 
   var player = Player { here: dungeon.start, visited: List.filled(dungeon.rooms.size, false) }
@@ -79,7 +99,9 @@ pub fn play(dungeon: Dungeon, key_rooms: [RoomId]) -> Walkthrough? {
     player.follow(dungeon, key_rooms, route)
   }
 
-  Walkthrough { steps: player.steps, backtracking: player.backtracking }
+  played = Walkthrough { steps: player.steps, backtracking: player.backtracking }
+  proof needs_a_way_through(dungeon, key_rooms, played)
+  played
 }
 
 type Player { here: RoomId, visited: List<Bool>, steps: List<Door> = [], backtracking: Size = 0 }
@@ -135,7 +157,13 @@ fn Player.route_to_nearest(
   key_rooms: [RoomId],
   is_wanted: [Bool],
 ) -> List<Door>? {
-  proved require is_wanted.get(Int(dungeon.goal)) == true and not @has_been_in(dungeon.goal)
+  proved require @has_played_fair(dungeon, key_rooms) and @here != dungeon.goal
+  proved require every room: RoomId {
+    is_in(is_wanted, room) == (room == dungeon.goal or key_rooms.has(room))
+  }
+
+  proved require is_wanted.size == dungeon.rooms.size and Int(@here) < dungeon.rooms.size
+  claim if result is none { not can_finish(dungeon, key_rooms) }
   claim if result is some(route) {
     is_route(@here, route) and every door in route { @may_use(dungeon, key_rooms, door) }
   }
@@ -147,11 +175,40 @@ fn Player.route_to_nearest(
       if entry is some(door) { Int(door.to) == at and @may_use(dungeon, key_rooms, door) }
     }
 
+    invariant every other: RoomId {
+      if is_found(@here, entered_by, other) and not queue.has(other) {
+        not is_next_stop(dungeon, key_rooms, @steps, other)
+      }
+    }
+
+    invariant every door: Door {
+      if is_open(dungeon, key_rooms, @steps, door)
+          and is_found(@here, entered_by, door.from)
+          and not queue.has(door.from) {
+        is_found(@here, entered_by, door.to)
+      }
+    }
+
     if is_wanted[Int(room)] and not @visited[Int(room)] {
       return trace_route(entered_by, @here, room)
     }
 
-    for door in dungeon.doors.out_of(room) {
+    exits = dungeon.doors.out_of(room)
+    spec found_before = entered_by
+    spec queued_before = queue
+    for tried, door in exits {
+      invariant every other: RoomId {
+        (if is_found(@here, found_before, other) { is_found(@here, entered_by, other) })
+          and (if queued_before.has(other) { queue.has(other) })
+          and (if is_found(@here, entered_by, other) {
+            is_found(@here, found_before, other) or queue.has(other)
+          })
+      }
+
+      invariant every exit in exits[..tried] {
+        if is_open(dungeon, key_rooms, @steps, exit) { is_found(@here, entered_by, exit.to) }
+      }
+
       if door.to != @here and entered_by[Int(door.to)] is none and @can_open(key_rooms, door) {
         entered_by[Int(door.to)] = door
         queue.push_back(door.to)
@@ -159,6 +216,7 @@ fn Player.route_to_nearest(
     }
   }
 
+  proof is_stuck(self, dungeon, key_rooms, entered_by)
   none
 }
 

@@ -1,0 +1,33 @@
+// Where a player could ever get to, however they play. Only claims use this.
+import ./dungeon { Door, Dungeon, RoomId }
+
+// A region says for each room whether it's inside.
+pub spec fn is_in(region: [Bool], room: RoomId) -> Bool { region.get(Int(room)) == true }
+
+// A key whose room is none is left out of the dungeon.
+pub spec fn opens_from(region: [Bool], key_rooms: [RoomId?], door: Door) -> Bool {
+  if door.key is some(key) {
+    key_rooms.get(Int(key)) is some(some(room)) and is_in(region, room)
+  }
+}
+
+// The player starts in this region, and the keys that are in it open no way out.
+pub spec fn confines(region: [Bool], dungeon: Dungeon, key_rooms: [RoomId?]) -> Bool {
+  is_in(region, dungeon.start) and every door in dungeon.doors.drawn {
+    if opens_from(region, key_rooms, door) { is_in(region, door.from) == is_in(region, door.to) }
+  }
+}
+
+pub spec fn none_left_out(key_rooms: [RoomId]) -> [RoomId?] {
+  claim result.size == key_rooms.size and every key, room in key_rooms { result[key] == room }
+
+  key_rooms.map(room => some(room))
+}
+
+// **A dungeon can be finished** if nothing shuts the player away from its goal. `walkthrough.play`
+// is proved to find a walkthrough exactly when this holds.
+pub spec fn can_finish(dungeon: Dungeon, key_rooms: [RoomId]) -> Bool {
+  every region: List<Bool> {
+    if confines(region, dungeon, none_left_out(key_rooms)) { is_in(region, dungeon.goal) }
+  }
+}
