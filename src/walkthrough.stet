@@ -48,10 +48,55 @@ spec fn revisits(start: RoomId, steps: [Door]) -> Int {
   revisits(start, before) + if has_visited(start, before, step.to) { 1 } else { 0 }
 }
 
+// Whether each door leads on from the one before it.
+spec fn is_route(from: RoomId, route: [Door]) -> Bool {
+  every at, door in route {
+    door.from == if at == 0 { from } else { route[at - 1].to }
+  }
+}
+
+// Whether a player who has taken these steps could follow a route to a key or the goal.
+spec fn leads_to_a_stop(
+  dungeon: Dungeon,
+  key_rooms: [RoomId],
+  before: [Door],
+  route: [Door],
+) -> Bool {
+  here = room_after(dungeon.start, before)
+  is_route(here, route)
+    and is_next_stop(dungeon, key_rooms, before, room_after(here, route))
+    and every door in route { is_open(dungeon, key_rooms, before, door) }
+}
+
+spec fn is_shortest_leg(
+  dungeon: Dungeon,
+  key_rooms: [RoomId],
+  before: [Door],
+  leg: [Door],
+) -> Bool {
+  leads_to_a_stop(dungeon, key_rooms, before, leg) and every other: List<Door> {
+    if leads_to_a_stop(dungeon, key_rooms, before, other) { other.size >= leg.size }
+  }
+}
+
+// **The player heads for the nearest key,** or the goal. The walk is made of legs, and no open
+// route to any key that the player lacks, or to the goal, is shorter than the leg that they take.
+spec fn heads_for_nearest(dungeon: Dungeon, key_rooms: [RoomId], steps: [Door]) -> Bool {
+  steps.is_empty() or any at in 0..steps.size {
+    heads_for_nearest(dungeon, key_rooms, steps[..at])
+      and is_shortest_leg(dungeon, key_rooms, steps[..at], steps[at..])
+  }
+}
+
 pub spec fn Walkthrough.solves(self, dungeon: Dungeon, key_rooms: [RoomId]) -> Bool {
   is_legal(dungeon, key_rooms, @steps)
     and room_after(dungeon.start, @steps) == dungeon.goal
     and @backtracking == revisits(dungeon.start, @steps)
+}
+
+// What's printed is a solution, and the one that the player's rule gives.
+pub spec fn Walkthrough.is_by_the_rules(self, dungeon: Dungeon, key_rooms: [RoomId]) -> Bool {
+  @solves(dungeon, key_rooms) and heads_for_nearest(dungeon, key_rooms, @steps)
 }
 
 // A walkthrough is in the goal's room at its end, and never before.
@@ -77,7 +122,7 @@ pub proof fn needs_a_way_through(dungeon: Dungeon, key_rooms: [RoomId], walk: Wa
 
 // Returns none if the player gets stuck.
 pub fn play(dungeon: Dungeon, key_rooms: [RoomId]) -> Walkthrough? {
-  claim if result is some(walkthrough) { walkthrough.solves(dungeon, key_rooms) }
+  claim if result is some(walkthrough) { walkthrough.is_by_the_rules(dungeon, key_rooms) }
   claim (result is not none) == can_finish(dungeon, key_rooms)
 
   var is_wanted = List.filled(dungeon.rooms.size, false)
@@ -94,8 +139,10 @@ pub fn play(dungeon: Dungeon, key_rooms: [RoomId]) -> Walkthrough? {
   while player.here != dungeon.goal {
     // The steps so far are legal, so they solve the dungeon once they reach the goal.
     invariant player.has_played_fair(dungeon, key_rooms)
+    invariant heads_for_nearest(dungeon, key_rooms, player.steps)
 
     route = try player.route_to_nearest(dungeon, key_rooms, is_wanted)
+    proof add_leg(dungeon, key_rooms, player.steps, route)
     player.follow(dungeon, key_rooms, route)
   }
 
@@ -124,17 +171,10 @@ spec fn Player.may_use(self, dungeon: Dungeon, key_rooms: [RoomId], door: Door) 
     and if door.key is some(key) { key_rooms.get(Int(key)) is some(room) and @has_been_in(room) }
 }
 
-// Whether each door leads on from the one before it.
-spec fn is_route(from: RoomId, route: [Door]) -> Bool {
-  every at, door in route {
-    door.from == if at == 0 { from } else { route[at - 1].to }
-  }
-}
-
 fn Player.follow(edit self, dungeon: Dungeon, key_rooms: [RoomId], route: [Door]) {
   proved require @has_played_fair(dungeon, key_rooms) and is_route(@here, route)
   proved require every door in route { @may_use(dungeon, key_rooms, door) }
-  claim @has_played_fair(dungeon, key_rooms)
+  claim @has_played_fair(dungeon, key_rooms) and @steps == old @steps + route
 
   for step in route {
     if @visited[Int(step.to)] { @backtracking += 1 }
@@ -163,6 +203,7 @@ fn Player.route_to_nearest(
   }
 
   proved require is_wanted.size == dungeon.rooms.size and Int(@here) < dungeon.rooms.size
+  claim if result is some(route) { is_shortest_leg(dungeon, key_rooms, @steps, route) }
   claim if result is none { not can_finish(dungeon, key_rooms) }
   claim if result is some(route) {
     is_route(@here, route) and every door in route { @may_use(dungeon, key_rooms, door) }
@@ -170,53 +211,31 @@ fn Player.route_to_nearest(
 
   var entered_by = List<Door?>.filled(dungeon.rooms.size, none), queue = Deque<RoomId>()
   queue.push_back(@here)
+  spec var search = Search.begun(self, dungeon, key_rooms, entered_by)
   while queue.pop_front() is some(room) {
-    invariant every at, entry in entered_by {
-      if entry is some(door) { Int(door.to) == at and @may_use(dungeon, key_rooms, door) }
-    }
-
-    invariant every other: RoomId {
-      if is_found(@here, entered_by, other) and not queue.has(other) {
-        not is_next_stop(dungeon, key_rooms, @steps, other)
-      }
-    }
-
-    invariant every door: Door {
-      if is_open(dungeon, key_rooms, @steps, door)
-          and is_found(@here, entered_by, door.from)
-          and not queue.has(door.from) {
-        is_found(@here, entered_by, door.to)
-      }
-    }
+    invariant search.mirrors(self, dungeon, key_rooms, entered_by, queue) and search.has_tried_all()
 
     if is_wanted[Int(room)] and not @visited[Int(room)] {
-      return trace_route(entered_by, @here, room)
+      route = trace_route(entered_by, @here, room)
+      proof is_nearest(search, route)
+      return route
     }
 
+    spec search = search.popped()
     exits = dungeon.doors.out_of(room)
-    spec found_before = entered_by
-    spec queued_before = queue
     for tried, door in exits {
-      invariant every other: RoomId {
-        (if is_found(@here, found_before, other) { is_found(@here, entered_by, other) })
-          and (if queued_before.has(other) { queue.has(other) })
-          and (if is_found(@here, entered_by, other) {
-            is_found(@here, found_before, other) or queue.has(other)
-          })
-      }
-
-      invariant every exit in exits[..tried] {
-        if is_open(dungeon, key_rooms, @steps, exit) { is_found(@here, entered_by, exit.to) }
-      }
+      invariant search.mirrors(self, dungeon, key_rooms, entered_by, queue)
+      invariant search.is_trying(room, exits[..tried])
 
       if door.to != @here and entered_by[Int(door.to)] is none and @can_open(key_rooms, door) {
+        spec search = search.entered(door, exits[..tried])
         entered_by[Int(door.to)] = door
         queue.push_back(door.to)
       }
     }
   }
 
-  proof is_stuck(self, dungeon, key_rooms, entered_by)
+  proof is_stuck(search)
   none
 }
 
@@ -226,10 +245,12 @@ fn trace_route(entered_by: [Door?], from: RoomId, to: RoomId) -> List<Door> {
   }
 
   claim is_route(from, result)
+    and room_after(from, result) == to
     and every door in result { entered_by.get(Int(door.to)) == some(some(door)) }
 
   var backward = List<Door>(), room = to
   while room != from {
+    invariant to == if backward.first() is some(last) { last.to } else { room }
     invariant every at, door in backward {
       entered_by.get(Int(door.to)) == some(some(door))
         and door.from == if at + 1 == backward.size { room } else { backward[at + 1].to }
