@@ -11,6 +11,8 @@ import ./placement { Placement }
 import ./plan { Plan }
 import ./tester { Tester }
 
+part proofs/backward
+
 // The reasons that no placement can finish a dungeon.
 pub table Impossible | reason: Str {
   too_few_chests     | "it has more keys than chests"
@@ -27,9 +29,8 @@ pub fn place(dungeon: Dungeon, edit tester: Tester) -> Plan {
   if not tester.test(holding(dungeon, keys)).can_finish { fail Impossible.blocked_by_pins }
 
   order = find_order(dungeon, keys, chests, edit tester)
-  placement = Placement.checked(dungeon, fill_backward(dungeon, chests, order))
-    else panic("each key was given an empty chest")
-  tester.try_placement(dungeon, placement) else panic("each key comes before its door")
+  tester.try_placement(dungeon, fill_backward(dungeon, chests, order))
+    else panic("each key comes before its door")
 }
 
 // The rooms that a player can reach with the keys so far, and the keys that are left to try next.
@@ -41,8 +42,13 @@ type Order { keys: List<KeyId> = [], stages: List<Stage> = [] }
 // Searches depth first. It takes a test for each key, unless the chests run out on the way. If they
 // run out once the goal is open, the remaining keys are left out of the order.
 fn find_order(dungeon: Dungeon, keys: [KeyId], chests: [ChestId], edit tester: Tester) -> Order {
+  proved require every key in keys { dungeon.is_loose(key) }
+  claim if succeeds { result.has_only(keys) }
+
   var order = Order {}, tried = Set<List<KeyId>>()
   loop {
+    invariant order.has_only(keys)
+
     verdict = tester.test(holding(dungeon, order.keys))
     chests_reached = chests.count(chest => verdict.reached[Int(dungeon.chests[chest])])
     untried = if chests_reached > order.keys.size {
@@ -60,6 +66,10 @@ fn find_order(dungeon: Dungeon, keys: [KeyId], chests: [ChestId], edit tester: T
 // Adds a key, after backing out of any dead ends. What a player can reach depends only on which
 // keys they hold, so no set of keys is tried twice.
 fn Order.advance(edit self, edit tried: Set<List<KeyId>>) {
+  claim every keys: List<KeyId> {
+    if (old self).has_only(keys) { @has_only(keys) }
+  }
+
   loop {
     if @stages[@keys.size].untried.pop() is some(key) {
       @keys.push(key)
@@ -82,6 +92,8 @@ fn holding(dungeon: Dungeon, held: [KeyId]) -> List<RoomId?> {
 // The keys that would open new rooms. Those that only open shortcuts wait until the goal is open
 // and there are no others.
 fn next_keys(dungeon: Dungeon, keys: [KeyId], held: [KeyId], verdict: Verdict) -> List<KeyId> {
+  claim every key in result { keys.has(key) }
+
   var opens_rooms = List.filled(dungeon.keys.size, false)
   for door in dungeon.doors.drawn {
     if door.key is some(key) and verdict.reached[Int(door.from)] != verdict.reached[Int(door.to)] {
@@ -95,21 +107,54 @@ fn next_keys(dungeon: Dungeon, keys: [KeyId], held: [KeyId], verdict: Verdict) -
   keys.filter(key => not held_set.has(key))
 }
 
-// Returns each key's chest. Filling late chests first saves the early ones for the keys that need
-// them.
-fn fill_backward(dungeon: Dungeon, chests: [ChestId], order: Order) -> List<ChestId> {
+// Filling late chests first saves the early ones for the keys that need them.
+fn fill_backward(dungeon: Dungeon, chests: [ChestId], order: Order) -> Placement {
+  proved require every key in order.keys { dungeon.is_loose(key) }
+  proved require chests.all_distinct(chest => chest)
+    and every chest in chests { dungeon.is_free(chest) }
+  claim result.fits(dungeon)
+
   var key_chests = dungeon.keys.map(key => key.pin), passed = List<ChestId>()
   var ahead = chests.sorted_by(chest => order.keys_to_reach(dungeon.chests[chest]))
   for keys_held, key in reverse order.keys {
+    invariant is_part_filled(dungeon, key_chests, passed + ahead)
+
     in_reach =
       ahead.partition_point(chest => order.keys_to_reach(dungeon.chests[chest]) <= keys_held)
+    proof may_pass(dungeon, key_chests, passed, ahead, in_reach)
     passed.append(ahead.split_off(in_reach))
-    key_chests[Int(key)] = ahead.pop() else panic("the order leaves a chest for each of its keys")
+    spec empty = passed + ahead
+    chest = ahead.pop() else panic("the order leaves a chest for each of its keys")
+    prove empty == passed + ahead + [chest]
+    proof may_fill(dungeon, key_chests, passed + ahead, key, chest)
+    key_chests[Int(key)] = chest
   }
 
-  // Any keys that were left out of the order take the chests that remain.
-  passed.append(ahead)
-  key_chests.map(chest => chest else passed.pop() else panic("there are as many chests as keys"))
+  fill_rest(dungeon, key_chests, passed + ahead)
+}
+
+// Any keys that were left out of the order take the chests that remain.
+fn fill_rest(dungeon: Dungeon, key_chests: [ChestId?], empty: [ChestId]) -> Placement {
+  proved require is_part_filled(dungeon, key_chests, empty)
+  claim result.fits(dungeon)
+
+  var chests = List<ChestId>(), left = copy empty
+  for done, given in key_chests {
+    invariant left.is_prefix_of(empty) and chests.size == done
+    invariant every key, chest in chests {
+      if key_chests[key] is some(own) {
+        chest == own
+      } else {
+        empty.has(chest) and not left.has(chest)
+      }
+    }
+
+    invariant chests.all_distinct(chest => chest)
+
+    chests.push(given else left.pop() else panic("there are as many chests as keys"))
+  }
+
+  Placement { chests }
 }
 
 fn Order.keys_to_reach(self, room: RoomId) -> Size {
@@ -119,6 +164,8 @@ fn Order.keys_to_reach(self, room: RoomId) -> Size {
 // The loose keys, beginning with the one whose door is nearest the goal. The search takes them from
 // the end, so it opens that door as late as it can.
 fn keys_from_goal(dungeon: Dungeon) -> List<KeyId> {
+  claim every key in result { dungeon.is_loose(key) }
+
   var keys = Set<KeyId>()
   for room in graph.reachable(
     [dungeon.goal],

@@ -4,13 +4,36 @@ pub type RoomId = index of Dungeon.rooms
 pub type KeyId = index of Dungeon.keys
 pub type ChestId = index of Dungeon.chests
 
-pub data Dungeon {
-  rooms: List<Text>,
-  keys: List<DoorKey>,
-  chests: List<RoomId>,  // A chest holds one key, and a room may have several chests.
-  doors: Doors,
+pub type Dungeon {
+  pub readonly rooms: List<Text>,
+  pub readonly keys: List<DoorKey>,
+  pub readonly chests: List<RoomId>,  // A chest holds one key, and a room may have several chests.
+  pub readonly doors: Doors,
+  pub readonly start: RoomId,
+  pub readonly goal: RoomId,
+}
+  claim pins_are_apart(@keys, @chests.size)
+
+// Each pinned key has a chest of its own.
+pub spec fn pins_are_apart(keys: [DoorKey], chest_count: Int) -> Bool {
+  every at, key in keys {
+    if key.pin is some(chest) {
+      Int(chest) < chest_count and every other in 0..at { keys[other].pin != chest }
+    }
+  }
+}
+
+pub fn Dungeon.new(
+  take rooms: List<Text>,
+  take keys: List<DoorKey>,
+  take chests: List<RoomId>,
+  drawn: [Door],
   start: RoomId,
   goal: RoomId,
+) -> Dungeon {
+  proved require pins_are_apart(keys, chests.size)
+
+  Dungeon { doors: Doors(drawn, rooms.size), rooms, keys, chests, start, goal }
 }
 
 // A key opens every door that names it, and isn't used up. One that has no pin is called loose.
@@ -21,7 +44,8 @@ pub spec fn Dungeon.is_loose(self, key: KeyId) -> Bool {
 }
 
 pub fn Dungeon.loose_keys(self) -> List<KeyId> {
-  claim every key in result { @is_loose(key) }
+  claim every key: KeyId { result.has(key) == @is_loose(key) }
+  claim result.all_distinct(key => key) and result.size == @keys.count(key => key.pin is none)
 
   var loose = List<KeyId>()
   for id: KeyId, key in @keys {
@@ -37,7 +61,8 @@ pub spec fn Dungeon.is_free(self, chest: ChestId) -> Bool {
 
 // The chests that no key is pinned to.
 pub fn Dungeon.free_chests(self) -> List<ChestId> {
-  claim every chest in result { @is_free(chest) }
+  claim every chest: ChestId { result.has(chest) == @is_free(chest) }
+  claim result.all_distinct(chest => chest)
 
   pinned = Set.of(@keys.filter_map(key => key.pin))
   var free = List<ChestId>()

@@ -1,6 +1,6 @@
 // Reads the text in which a student describes a dungeon. README.md gives the format.
 import graph
-import ./dungeon { ChestId, Door, DoorKey, Doors, Dungeon, KeyId, RoomId }
+import ./dungeon { ChestId, Door, DoorKey, Dungeon, KeyId, RoomId, pins_are_apart }
 
 pub data Mistake { line: Int? = none, message: Text }
 
@@ -111,14 +111,15 @@ pub fn parse(text: Str) -> Dungeon {
   // A pinned key brings a chest of its own, so it takes none from the loose keys.
   var keys = names.keys.keys().map(name => DoorKey { name })
   for line in lines_with(lines, :pin) {
+    invariant pins_are_apart(keys, chests.size)
+
     edit key = keys[Int(names.key(line, 0))]
     if key.pin is not none { fail line.mistake("the {key.name} key is already pinned") }
     key.pin = ChestId(chests.size)
     chests.push(names.room(line, 1))
   }
 
-  rooms = names.rooms.keys()
-  dungeon = Dungeon { doors: Doors(drawn, rooms.size), rooms, keys, chests, start, goal }
+  dungeon = Dungeon(names.rooms.keys(), keys, chests, drawn, start, goal)
   check_connected(dungeon, door_lines)
   dungeon
 }
