@@ -5,11 +5,12 @@
 // to the start. Searching orders, and not chests, keeps a dead end from being met again for every
 // arrangement of the other keys.
 import graph
-import ./dungeon { ChestId, Dungeon, KeyId, RoomId }
+import ./dungeon { ChestId, Door, Dungeon, KeyId, RoomId }
 import ./old_module { Verdict }
 import ./placement { Placement }
 import ./plan { Plan }
-import ./tester { Tester }
+import ./reach { can_finish, confines, is_in, is_reach, is_within, none_left_out }
+import ./tester { Tester, has_been_right, is_right }
 
 part proofs/backward
 
@@ -23,14 +24,21 @@ pub table Impossible | reason: Str {
 pub fn place(dungeon: Dungeon, edit tester: Tester) -> Plan {
   claim if succeeds { result.is_sound(dungeon) }
 
+  search(dungeon, edit tester) else panic("the C tester gave a wrong answer")
+}
+
+// **The backward placement can be finished.** Only a wrong answer from the tester leads to none.
+fn search(dungeon: Dungeon, edit tester: Tester) -> Plan? {
+  claim if succeeds and result is some(plan) { plan.is_sound(dungeon) }
+  claim if succeeds and has_been_right(dungeon) { result is not none }
+
   keys = keys_from_goal(dungeon)
   chests = dungeon.free_chests()
-  if keys.size > chests.size { fail Impossible.too_few_chests }
+  if dungeon.loose_keys().size > chests.size { fail Impossible.too_few_chests }
   if not tester.test(holding(dungeon, keys)).can_finish { fail Impossible.blocked_by_pins }
 
   order = find_order(dungeon, keys, chests, edit tester)
-  tester.try_placement(dungeon, fill_backward(dungeon, chests, order))
-    else panic("each key comes before its door")
+  tester.try_placement(dungeon, try fill_backward(dungeon, chests, order))
 }
 
 // The rooms that a player can reach with the keys so far, and the keys that are left to try next.
@@ -44,12 +52,19 @@ type Order { keys: List<KeyId> = [], stages: List<Stage> = [] }
 fn find_order(dungeon: Dungeon, keys: [KeyId], chests: [ChestId], edit tester: Tester) -> Order {
   proved require every key in keys { dungeon.is_loose(key) }
   claim if succeeds { result.has_only(keys) }
+  claim if succeeds and has_been_right(dungeon) { result.opens_goal(dungeon, chests) }
 
   var order = Order {}, tried = Set<List<KeyId>>()
   loop {
-    invariant order.has_only(keys)
+    invariant order.has_only(keys) and order.stages.size == order.keys.size
+    invariant if has_been_right(dungeon) { order.is_true(dungeon, chests) }
 
-    verdict = tester.test(holding(dungeon, order.keys))
+    key_rooms = holding(dungeon, order.keys)
+    verdict = tester.test(key_rooms)
+    prove if is_right(verdict, dungeon, key_rooms) {
+      is_reach_with(verdict.reached, dungeon, order.keys)
+    }
+
     chests_reached = chests.count(chest => verdict.reached[Int(dungeon.chests[chest])])
     untried = if chests_reached > order.keys.size {
       next_keys(dungeon, keys, order.keys, verdict)
@@ -57,20 +72,34 @@ fn find_order(dungeon: Dungeon, keys: [KeyId], chests: [ChestId], edit tester: T
       []
     }
 
-    order.stages.push(Stage { reached: verdict.reached, untried })
+    stage = Stage { reached: verdict.reached, untried }
+    prove chests_reached == chests.count(chest => has_chest(stage.reached, dungeon, chest))
+    prove if has_been_right(dungeon) { stage.is_true(dungeon, chests, order.keys) }
+    order.stages.push(stage)
     if verdict.can_finish and untried.is_empty() { return order }
-    order.advance(edit tried)
+    order.advance(edit tried, proof_only(dungeon), proof_only(chests))
   }
 }
 
 // Adds a key, after backing out of any dead ends. What a player can reach depends only on which
 // keys they hold, so no set of keys is tried twice.
-fn Order.advance(edit self, edit tried: Set<List<KeyId>>) {
+fn Order.advance(
+  edit self,
+  edit tried: Set<List<KeyId>>,
+  dungeon: ProofOnly<Dungeon>,
+  chests: ProofOnly<List<ChestId>>,
+) {
+  proved require @stages.size == @keys.size + 1
+  claim if succeeds { @stages.size == @keys.size }
+  claim if succeeds and (old self).is_true(dungeon, chests) { @is_true(dungeon, chests) }
   claim every keys: List<KeyId> {
     if (old self).has_only(keys) { @has_only(keys) }
   }
 
   loop {
+    invariant @stages.size == @keys.size + 1
+    invariant if (old self).is_true(dungeon, chests) { @is_true(dungeon, chests) }
+
     if @stages[@keys.size].untried.pop() is some(key) {
       @keys.push(key)
       if tried.add(@keys.sorted()) { return }
@@ -84,8 +113,23 @@ fn Order.advance(edit self, edit tried: Set<List<KeyId>>) {
 
 // Each key's room, for testing a player who is given these loose keys and finds no others.
 fn holding(dungeon: Dungeon, held: [KeyId]) -> List<RoomId?> {
+  claim every region: List<Bool> {
+    confines(region, dungeon, result) == keeps_in(region, dungeon, held)
+  }
+
   var key_rooms = dungeon.keys.map(key => key.pin.map(chest => dungeon.chests[chest]))
-  for key in held { key_rooms[Int(key)] = dungeon.start }
+  for done, key in held {
+    invariant are_rooms_with(key_rooms, dungeon, held[..done])
+
+    key_rooms[Int(key)] = dungeon.start
+  }
+
+  prove every region: List<Bool> {
+    confines(region, dungeon, key_rooms) == keeps_in(region, dungeon, held)
+  } by {
+    confines_alike(region, dungeon, held, key_rooms)
+  }
+
   key_rooms
 }
 
@@ -93,9 +137,17 @@ fn holding(dungeon: Dungeon, held: [KeyId]) -> List<RoomId?> {
 // and there are no others.
 fn next_keys(dungeon: Dungeon, keys: [KeyId], held: [KeyId], verdict: Verdict) -> List<KeyId> {
   claim every key in result { keys.has(key) }
+  claim if keeps_in(verdict.reached, dungeon, held) {
+    every key in result { not held.has(key) }
+  }
 
   var opens_rooms = List.filled(dungeon.keys.size, false)
-  for door in dungeon.doors.drawn {
+  for done, door in dungeon.doors.drawn {
+    invariant every key: KeyId {
+      (opens_rooms.get(Int(key)) == true)
+        == leads_out(key, verdict.reached, dungeon.doors.drawn[..done])
+    }
+
     if door.key is some(key) and verdict.reached[Int(door.from)] != verdict.reached[Int(door.to)] {
       opens_rooms[Int(key)] = true
     }
@@ -107,40 +159,61 @@ fn next_keys(dungeon: Dungeon, keys: [KeyId], held: [KeyId], verdict: Verdict) -
   keys.filter(key => not held_set.has(key))
 }
 
-// Filling late chests first saves the early ones for the keys that need them.
-fn fill_backward(dungeon: Dungeon, chests: [ChestId], order: Order) -> Placement {
+// Filling late chests first saves the early ones for the keys that need them. It returns none if
+// the chests run out.
+fn fill_backward(dungeon: Dungeon, chests: [ChestId], order: Order) -> Placement? {
   proved require every key in order.keys { dungeon.is_loose(key) }
   proved require chests.all_distinct(chest => chest)
     and every chest in chests { dungeon.is_free(chest) }
-  claim result.fits(dungeon)
-
-  var key_chests = dungeon.keys.map(key => key.pin), passed = List<ChestId>()
-  var ahead = chests.sorted_by(chest => order.keys_to_reach(dungeon.chests[chest]))
-  for keys_held, key in reverse order.keys {
-    invariant is_part_filled(dungeon, key_chests, passed + ahead)
-
-    in_reach =
-      ahead.partition_point(chest => order.keys_to_reach(dungeon.chests[chest]) <= keys_held)
-    proof may_pass(dungeon, key_chests, passed, ahead, in_reach)
-    passed.append(ahead.split_off(in_reach))
-    spec empty = passed + ahead
-    chest = ahead.pop() else panic("the order leaves a chest for each of its keys")
-    prove empty == passed + ahead + [chest]
-    proof may_fill(dungeon, key_chests, passed + ahead, key, chest)
-    key_chests[Int(key)] = chest
+  proved require dungeon.keys.count(key => key.pin is none) <= chests.size
+  claim if result is some(placement) { placement.fits(dungeon) }
+  claim if order.opens_goal(dungeon, chests) {
+    result is some(placement) and can_finish(dungeon, placement.key_rooms(dungeon))
   }
 
-  fill_rest(dungeon, key_chests, passed + ahead)
+  var key_chests = dungeon.keys.map(key => key.pin), passed = List<ChestId>()
+  var ahead = order.earliest_first(dungeon, chests)
+  proof begins_part_filled(dungeon, chests, ahead)
+  proof if order.opens_goal(dungeon, chests) { begins_filling(order, dungeon, chests, ahead) }
+  for keys_held, key in reverse order.keys {
+    invariant is_part_filled(dungeon, key_chests, passed + ahead)
+    invariant if order.opens_goal(dungeon, chests) {
+      order.is_filled_from(keys_held, dungeon, key_chests, ahead)
+        and key_chests.count(chest => chest is none) <= passed.size + ahead.size
+    }
+
+    in_reach = order.stages[keys_held].count_early(dungeon, ahead)
+    proof if order.opens_goal(dungeon, chests) {
+      keeps_filling(order, keys_held, dungeon, key_chests, ahead, in_reach)
+    }
+
+    if in_reach == 0 { return none }
+    proof may_fill(dungeon, key_chests, passed, ahead, in_reach, key)
+    passed.append(ahead.split_off(in_reach))
+    key_chests[Int(key)] = ahead.remove(in_reach - 1)
+  }
+
+  spec unused = ahead
+  placement = try fill_rest(dungeon, key_chests, passed + ahead)
+  proof if order.opens_goal(dungeon, chests) {
+    is_finishable(order, dungeon, chests, key_chests, unused, placement)
+  }
+
+  placement
 }
 
 // Any keys that were left out of the order take the chests that remain.
-fn fill_rest(dungeon: Dungeon, key_chests: [ChestId?], empty: [ChestId]) -> Placement {
+fn fill_rest(dungeon: Dungeon, key_chests: [ChestId?], empty: [ChestId]) -> Placement? {
   proved require is_part_filled(dungeon, key_chests, empty)
-  claim result.fits(dungeon)
+  claim (result is not none) == (key_chests.count(chest => chest is none) <= empty.size)
+  claim if result is some(placement) {
+    placement.fits(dungeon) and keeps_given(placement, key_chests)
+  }
 
   var chests = List<ChestId>(), left = copy empty
   for done, given in key_chests {
     invariant left.is_prefix_of(empty) and chests.size == done
+    invariant left.size == empty.size - key_chests[..done].count(chest => chest is none)
     invariant every key, chest in chests {
       if key_chests[key] is some(own) {
         chest == own
@@ -151,14 +224,38 @@ fn fill_rest(dungeon: Dungeon, key_chests: [ChestId?], empty: [ChestId]) -> Plac
 
     invariant chests.all_distinct(chest => chest)
 
-    chests.push(given else left.pop() else panic("there are as many chests as keys"))
+    chests.push(given else try left.pop())
   }
 
   Placement { chests }
 }
 
+// Sorts chests by the number of keys that it takes to reach them.
+fn Order.earliest_first(self, dungeon: Dungeon, chests: [ChestId]) -> List<ChestId> {
+  claim is_permutation(result, chests)
+  claim if @is_growing() {
+    every stage in @stages { stage.reaches_a_prefix(dungeon, result) }
+  }
+
+  chests.sorted_by(chest => @keys_to_reach(dungeon.chests[chest]))
+}
+
 fn Order.keys_to_reach(self, room: RoomId) -> Size {
-  @stages.partition_point(stage => not stage.reached[Int(room)])
+  claim if @is_growing() {
+    every keys_held, stage in @stages { is_in(stage.reached, room) == (result <= keys_held) }
+  }
+
+  @stages.partition_point(stage => stage.reached.get(Int(room)) != true)
+}
+
+// The number of chests that this stage reaches, in a list that has those first.
+fn Stage.count_early(self, dungeon: Dungeon, chests: [ChestId]) -> Size {
+  claim result <= chests.size
+  claim if @reaches_a_prefix(dungeon, chests) {
+    every at, chest in chests { has_chest(@reached, dungeon, chest) == (at < result) }
+  }
+
+  chests.partition_point(chest => @reached[Int(dungeon.chests[chest])])
 }
 
 // The loose keys, beginning with the one whose door is nearest the goal. The search takes them from

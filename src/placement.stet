@@ -47,9 +47,19 @@ pub fn Placement.exchanged(self, dungeon: Dungeon, a: ChestId, b: ChestId) -> Pl
   }
 }
 
+// Each key's room, for claims. The start stands in for a chest that `fits` rules out.
+pub spec fn Placement.key_rooms(self, dungeon: Dungeon) -> [RoomId] {
+  claim result.size == @chests.size
+  claim every key, chest in @chests {
+    if Int(chest) < dungeon.chests.size { result[key] == dungeon.chests[chest] }
+  }
+
+  @chests.map(chest => dungeon.chests.get(Int(chest)) else dungeon.start)
+}
+
 // Each key's room.
 pub fn Placement.rooms(self, dungeon: Dungeon) -> List<RoomId> {
-  claim result.size == @chests.size
+  claim result.size == @chests.size and result == @key_rooms(dungeon)
   claim every key, chest in @chests { dungeon.chests.get(Int(chest)) == result[key] }
 
   @chests.map(chest => dungeon.chests[chest])

@@ -14,7 +14,7 @@ pub data Plan {
 }
 
 pub spec fn Plan.is_sound(self, dungeon: Dungeon) -> Bool {
-  @placement.fits(dungeon) and @walkthrough.is_by_the_rules(dungeon, @placement.rooms(dungeon))
+  @placement.fits(dungeon) and @walkthrough.is_by_the_rules(dungeon, @placement.key_rooms(dungeon))
 }
 
 // Takes the tester's verdict on this placement, and returns none if it can't be finished.

@@ -18,6 +18,19 @@ pub spec fn confines(region: [Bool], dungeon: Dungeon, key_rooms: [RoomId?]) -> 
   }
 }
 
+// Whether a region has all the rooms that a player could get to, and no others.
+pub spec fn is_reach(region: [Bool], dungeon: Dungeon, key_rooms: [RoomId?]) -> Bool {
+  confines(region, dungeon, key_rooms) and every other: List<Bool> {
+    if confines(other, dungeon, key_rooms) { is_within(region, other) }
+  }
+}
+
+pub spec fn is_within(inner: [Bool], outer: [Bool]) -> Bool {
+  every room: RoomId {
+    if is_in(inner, room) { is_in(outer, room) }
+  }
+}
+
 pub spec fn none_left_out(key_rooms: [RoomId]) -> [RoomId?] {
   claim result.size == key_rooms.size and every key, room in key_rooms { result[key] == room }
 

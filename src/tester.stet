@@ -3,12 +3,24 @@ import ./dungeon { Dungeon, RoomId }
 import ./old_module { OldDungeon, Verdict }
 import ./placement { Placement }
 import ./plan { Plan }
+import ./reach { can_finish, is_in, is_reach }
 
 pub type TestLimit = Int where it >= 1, "has to be 1 or more"
 pub data OutOfTests {}
 
 pub type Tester { loaded: OldDungeon, max_tests: TestLimit, pub readonly tests: Int = 0 }
   claim 0 <= @tests <= @max_tests
+
+// **What some claims assume of the C code:** each test so far has said which rooms a player could
+// get to, and whether the goal is among them. tester.tests compares that with a model.
+pub spec fn has_been_right(dungeon: Dungeon) -> Bool {
+  every Tester.test(_, key_rooms) returned verdict { is_right(verdict, dungeon, key_rooms) }
+}
+
+pub spec fn is_right(verdict: Verdict, dungeon: Dungeon, key_rooms: [RoomId?]) -> Bool {
+  is_reach(verdict.reached, dungeon, key_rooms)
+    and verdict.can_finish == is_in(verdict.reached, dungeon.goal)
+}
 
 pub fn Tester.new(dungeon: Dungeon, max_tests: TestLimit) -> Tester {
   Tester { loaded: old_module.load(dungeon), max_tests }
@@ -27,6 +39,9 @@ pub fn Tester.test(edit self, key_rooms: [RoomId?]) -> Verdict {
 pub fn Tester.try_placement(edit self, dungeon: Dungeon, placement: Placement) -> Plan? {
   proved require placement.fits(dungeon)
   claim if succeeds and result is some(plan) { plan.is_sound(dungeon) }
+  claim if succeeds and has_been_right(dungeon) {
+    (result is not none) == can_finish(dungeon, placement.key_rooms(dungeon))
+  }
 
   Plan.of(dungeon, placement, @test(placement.rooms(dungeon).map(room => some(room))))
 }

@@ -23,28 +23,312 @@ spec fn is_part_filled(dungeon: Dungeon, key_chests: [ChestId?], empty: [ChestId
     }
 }
 
-proof fn may_pass(
-  dungeon: Dungeon,
-  key_chests: [ChestId?],
-  passed: [ChestId],
-  ahead: [ChestId],
-  at: Int,
-) {
-  require is_part_filled(dungeon, key_chests, passed + ahead), 0 <= at <= ahead.size
-  claim is_part_filled(dungeon, key_chests, passed + ahead[at..] + ahead[..at])
+proof fn begins_part_filled(dungeon: Dungeon, chests: [ChestId], sorted: [ChestId]) {
+  require chests.all_distinct(chest => chest), every chest in chests { dungeon.is_free(chest) }
+  require is_permutation(sorted, chests)
+  claim is_part_filled(dungeon, dungeon.keys.map(key => key.pin), sorted)
 
-  prove is_permutation(passed + ahead, passed + ahead[at..] + ahead[..at])
-
-  permutation_distinct(passed + ahead, passed + ahead[at..] + ahead[..at], chest => chest)
+  permutation_distinct(sorted, chests, chest => chest)
 }
 
 proof fn may_fill(
   dungeon: Dungeon,
   key_chests: [ChestId?],
-  empty: [ChestId],
+  passed: [ChestId],
+  ahead: [ChestId],
+  in_reach: Int,
   key: KeyId,
-  chest: ChestId,
 ) {
-  require is_part_filled(dungeon, key_chests, empty + [chest]), dungeon.is_loose(key)
-  claim is_part_filled(dungeon, key_chests.with_item_at(Int(key), chest), empty)
+  require is_part_filled(dungeon, key_chests, passed + ahead), dungeon.is_loose(key)
+  require 1 <= in_reach <= ahead.size
+  claim key_chests.size == dungeon.keys.size
+  claim is_part_filled(
+    dungeon,
+    key_chests.with_item_at(Int(key), ahead[in_reach - 1]),
+    passed + ahead[in_reach..] + ahead[..in_reach - 1],
+  )
+
+  chest = ahead[in_reach - 1]
+  empty = passed + ahead[in_reach..] + ahead[..in_reach - 1]
+  prove is_permutation(passed + ahead, empty + [chest])
+  permutation_distinct(passed + ahead, empty + [chest], each => each)
+  prove is_part_filled(dungeon, key_chests, empty + [chest])
+}
+
+spec fn keeps_given(placement: Placement, key_chests: [ChestId?]) -> Bool {
+  every key, given in key_chests { given is none or placement.chests.get(key) == given }
+}
+
+// What a player can reach if they're given some loose keys, and find only the pinned ones.
+
+spec fn has_chest(region: [Bool], dungeon: Dungeon, chest: ChestId) -> Bool {
+  dungeon.chests.get(Int(chest)) is some(room) and is_in(region, room)
+}
+
+spec fn has_key(region: [Bool], dungeon: Dungeon, held: [KeyId], key: KeyId) -> Bool {
+  Int(key) < dungeon.keys.size
+    and (held.has(key)
+      or (dungeon.keys[key].pin is some(chest) and has_chest(region, dungeon, chest)))
+}
+
+spec fn keeps_in(region: [Bool], dungeon: Dungeon, held: [KeyId]) -> Bool {
+  is_in(region, dungeon.start) and every door in dungeon.doors.drawn {
+    if (if door.key is some(key) { has_key(region, dungeon, held, key) }) {
+      is_in(region, door.from) == is_in(region, door.to)
+    }
+  }
+}
+
+spec fn is_reach_with(region: [Bool], dungeon: Dungeon, held: [KeyId]) -> Bool {
+  opaque
+  region.size <= Size.max_items() and keeps_in(region, dungeon, held) and every other: List<Bool> {
+    if keeps_in(other, dungeon, held) { is_within(region, other) }
+  }
+}
+
+spec fn leads_out(key: KeyId, region: [Bool], doors: [Door]) -> Bool {
+  any door in doors {
+    door.key == key and is_in(region, door.from) != is_in(region, door.to)
+  }
+}
+
+spec fn are_rooms_with(key_rooms: [RoomId?], dungeon: Dungeon, held: [KeyId]) -> Bool {
+  key_rooms.size == dungeon.keys.size and every key: KeyId {
+    if Int(key) < key_rooms.size {
+      if held.has(key) {
+        key_rooms[Int(key)] == dungeon.start
+      } else if dungeon.keys[key].pin is some(chest) {
+        key_rooms[Int(key)] == dungeon.chests.get(Int(chest))
+      } else {
+        key_rooms[Int(key)] is none
+      }
+    }
+  }
+}
+
+proof fn confines_alike(region: [Bool], dungeon: Dungeon, held: [KeyId], key_rooms: [RoomId?]) {
+  require are_rooms_with(key_rooms, dungeon, held)
+  claim confines(region, dungeon, key_rooms) == keeps_in(region, dungeon, held)
+}
+
+proof fn more_keys_reach_more(
+  dungeon: Dungeon,
+  few: [KeyId],
+  near: [Bool],
+  many: [KeyId],
+  far: [Bool],
+) {
+  require is_reach_with(near, dungeon, few), is_reach_with(far, dungeon, many)
+  require every key in few { many.has(key) }
+  claim is_within(near, far)
+
+  prove keeps_in(far, dungeon, few)
+}
+
+// What an order says, if the tester has been right.
+
+// The stage has the rooms that these keys open. If it has a key to try, it has a chest for it.
+spec fn Stage.is_true(self, dungeon: Dungeon, chests: [ChestId], held: [KeyId]) -> Bool {
+  is_reach_with(@reached, dungeon, held)
+    and (every key in @untried { not held.has(key) })
+    and (@untried.is_empty() or @has_chests(dungeon, chests, held.size + 1))
+}
+
+spec fn Stage.has_chests(self, dungeon: Dungeon, chests: [ChestId], wanted: Int) -> Bool {
+  chests_in(@reached, dungeon, chests) >= wanted
+}
+
+spec fn chests_in(region: [Bool], dungeon: Dungeon, chests: [ChestId]) -> Int {
+  opaque
+  chests.count(chest => has_chest(region, dungeon, chest))
+}
+
+spec fn Order.is_true(self, dungeon: Dungeon, chests: [ChestId]) -> Bool {
+  @keys.size <= @stages.size <= @keys.size + 1
+    and @keys.all_distinct(key => key)
+    and every n, stage in @stages {
+      stage.is_true(dungeon, chests, @keys[..n])
+        and (n == @keys.size or stage.has_chests(dungeon, chests, n + 1))
+    }
+}
+
+spec fn Order.opens_goal(self, dungeon: Dungeon, chests: [ChestId]) -> Bool {
+  @is_true(dungeon, chests)
+    and @stages.size == @keys.size + 1
+    and is_in(@stages[@keys.size].reached, dungeon.goal)
+}
+
+spec fn Order.is_growing(self) -> Bool {
+  every later in 0..@stages.size {
+    every earlier in 0..later { is_within(@stages[earlier].reached, @stages[later].reached) }
+  }
+}
+
+// Filling the chests.
+
+spec fn Stage.reaches_a_prefix(self, dungeon: Dungeon, chests: [ChestId]) -> Bool {
+  every later in 0..chests.size {
+    every earlier in 0..later {
+      if has_chest(@reached, dungeon, chests[later]) {
+        has_chest(@reached, dungeon, chests[earlier])
+      }
+    }
+  }
+}
+
+// The order's keys from this one on are in chests that come before their doors. Each of the others
+// has such a chest waiting, at its own position in `ahead`.
+spec fn Order.is_filled_from(
+  self,
+  first: Int,
+  dungeon: Dungeon,
+  key_chests: [ChestId?],
+  ahead: [ChestId],
+) -> Bool {
+  opaque
+  @stages.size == @keys.size + 1
+    and first <= ahead.size
+    and (every stage in @stages { stage.reaches_a_prefix(dungeon, ahead) })
+    and every n, key in @keys {
+      Int(key) < key_chests.size
+        and if n < first {
+          key_chests[Int(key)] is none and has_chest(@stages[n].reached, dungeon, ahead[n])
+        } else {
+          key_chests[Int(key)] is some(chest) and has_chest(@stages[n].reached, dungeon, chest)
+        }
+    }
+}
+
+proof fn stages_grow(order: Order, dungeon: Dungeon, chests: [ChestId]) {
+  require order.is_true(dungeon, chests)
+  claim order.is_growing()
+
+  prove every later in 0..order.stages.size {
+    every earlier in 0..later {
+      is_within(order.stages[earlier].reached, order.stages[later].reached)
+    }
+  } by {
+    more_keys_reach_more(
+      dungeon,
+      order.keys[..earlier],
+      order.stages[earlier].reached,
+      order.keys[..later],
+      order.stages[later].reached,
+    )
+  }
+}
+
+proof fn reaches_nth(stage: Stage, dungeon: Dungeon, chests: [ChestId], sorted: [ChestId], n: Int) {
+  require is_permutation(sorted, chests), stage.reaches_a_prefix(dungeon, sorted)
+  require n >= 0, stage.has_chests(dungeon, chests, n + 1)
+  claim n < sorted.size and has_chest(stage.reached, dungeon, sorted[n])
+
+  prove sorted.count(chest => has_chest(stage.reached, dungeon, chest)) > n
+  prove sorted[..n].count(chest => has_chest(stage.reached, dungeon, chest)) <= n
+  prove sorted[n..].count(chest => has_chest(stage.reached, dungeon, chest)) > 0
+}
+
+proof fn begins_filling(order: Order, dungeon: Dungeon, chests: [ChestId], sorted: [ChestId]) {
+  require order.opens_goal(dungeon, chests), every key in order.keys { dungeon.is_loose(key) }
+  require is_permutation(sorted, chests)
+  require if order.is_growing() {
+    every stage in order.stages { stage.reaches_a_prefix(dungeon, sorted) }
+  }
+
+  claim order.is_filled_from(order.keys.size, dungeon, dungeon.keys.map(key => key.pin), sorted)
+
+  stages_grow(order, dungeon, chests)
+  prove every n in 0..order.keys.size {
+    n < sorted.size and has_chest(order.stages[n].reached, dungeon, sorted[n])
+  } by {
+    reaches_nth(order.stages[n], dungeon, chests, sorted, n)
+  }
+
+  if order.keys.size > 0 {
+    reaches_nth(order.stages[order.keys.size - 1], dungeon, chests, sorted, order.keys.size - 1)
+  }
+}
+
+proof fn keeps_filling(
+  order: Order,
+  n: Int,
+  dungeon: Dungeon,
+  key_chests: [ChestId?],
+  ahead: [ChestId],
+  in_reach: Int,
+) {
+  require 0 <= n < order.keys.size, n < order.stages.size, order.keys.all_distinct(key => key)
+  require order.is_filled_from(n + 1, dungeon, key_chests, ahead), in_reach <= ahead.size
+  require if order.stages[n].reaches_a_prefix(dungeon, ahead) {
+    every at, chest in ahead {
+      has_chest(order.stages[n].reached, dungeon, chest) == (at < in_reach)
+    }
+  }
+
+  claim in_reach > n and key_chests.get(Int(order.keys[n])) is some(none)
+  claim order.is_filled_from(
+    n,
+    dungeon,
+    key_chests.with_item_at(Int(order.keys[n]), ahead[in_reach - 1]),
+    ahead[..in_reach - 1],
+  )
+}
+
+proof fn is_finishable(
+  order: Order,
+  dungeon: Dungeon,
+  chests: [ChestId],
+  key_chests: [ChestId?],
+  ahead: [ChestId],
+  placement: Placement,
+) {
+  spec key_rooms = placement.key_rooms(dungeon)
+
+  require order.opens_goal(dungeon, chests), order.is_filled_from(0, dungeon, key_chests, ahead)
+  require placement.fits(dungeon), keeps_given(placement, key_chests)
+
+  claim can_finish(dungeon, key_rooms)
+
+  prove every n, key in order.keys {
+    key_rooms.get(Int(key)) is some(room) and is_in(order.stages[n].reached, room)
+  }
+
+  prove every region: List<Bool> {
+    if confines(region, dungeon, none_left_out(key_rooms)) { is_in(region, dungeon.goal) }
+  } by {
+    reaches_stage(order, dungeon, chests, placement, region, order.keys.size)
+  }
+}
+
+// A player who finds each key in the stage before it gets to every stage in turn.
+proof fn reaches_stage(
+  order: Order,
+  dungeon: Dungeon,
+  chests: [ChestId],
+  placement: Placement,
+  region: List<Bool>,
+  last: Int,
+) {
+  spec key_rooms = placement.key_rooms(dungeon)
+
+  require order.is_true(dungeon, chests), 0 <= last < order.stages.size
+  require placement.fits(dungeon)
+  require every n, key in order.keys {
+    key_rooms.get(Int(key)) is some(room) and is_in(order.stages[n].reached, room)
+  }
+
+  require confines(region, dungeon, none_left_out(key_rooms)), region.size <= Size.max_items()
+
+  claim every n in 0..last + 1 { is_within(order.stages[n].reached, region) }
+
+  if last > 0 {
+    reaches_stage(order, dungeon, chests, placement, region, last - 1)
+  }
+
+  prove every key in order.keys[..last] {
+    key_rooms.get(Int(key)) is some(room) and is_in(region, room)
+  }
+
+  prove keeps_in(region, dungeon, order.keys[..last])
+  prove is_reach_with(order.stages[last].reached, dungeon, order.keys[..last])
 }
