@@ -9,10 +9,10 @@ import ./dungeon { ChestId, Door, Dungeon, KeyId, RoomId }
 import ./old_module { Verdict }
 import ./placement { Placement }
 import ./plan { Plan }
-import ./reach { can_finish, confines, is_in, is_reach, is_within, none_left_out }
+import ./reach { can_finish, confines, is_in, is_reach, is_within, none_left_out, opens_from }
 import ./tester { Tester, has_been_right, is_right }
 
-part proofs/backward
+part proofs/backward, proofs/refusal
 
 // The reasons that no placement can finish a dungeon.
 pub table Impossible | reason: Str {
@@ -21,8 +21,18 @@ pub table Impossible | reason: Str {
   chests_too_late    | "too few of its chests come before the locked doors"
 }
 
+// **No placement finishes this dungeon.**
+pub spec fn is_impossible(dungeon: Dungeon) -> Bool {
+  every placement: Placement { not finishes(placement, dungeon) }
+}
+
+pub spec fn finishes(placement: Placement, dungeon: Dungeon) -> Bool {
+  placement.fits(dungeon) and can_finish(dungeon, placement.key_rooms(dungeon))
+}
+
 pub fn place(dungeon: Dungeon, edit tester: Tester) -> Plan {
   claim if succeeds { result.is_sound(dungeon) }
+  claim if fails Impossible and has_been_right(dungeon) { is_impossible(dungeon) }
 
   search(dungeon, edit tester) else panic("the C tester gave a wrong answer")
 }
@@ -31,11 +41,21 @@ pub fn place(dungeon: Dungeon, edit tester: Tester) -> Plan {
 fn search(dungeon: Dungeon, edit tester: Tester) -> Plan? {
   claim if succeeds and result is some(plan) { plan.is_sound(dungeon) }
   claim if succeeds and has_been_right(dungeon) { result is not none }
+  claim if fails Impossible and has_been_right(dungeon) { is_impossible(dungeon) }
 
   keys = keys_from_goal(dungeon)
   chests = dungeon.free_chests()
-  if dungeon.loose_keys().size > chests.size { fail Impossible.too_few_chests }
-  if not tester.test(holding(dungeon, keys)).can_finish { fail Impossible.blocked_by_pins }
+  loose = dungeon.loose_keys()
+  if loose.size > chests.size {
+    proof has_too_few_chests(dungeon, loose, chests)
+    fail Impossible.too_few_chests
+  }
+
+  with_all = tester.test(holding(dungeon, keys))
+  if not with_all.can_finish {
+    proof if has_been_right(dungeon) { is_blocked(dungeon, keys, with_all.reached) }
+    fail Impossible.blocked_by_pins
+  }
 
   order = find_order(dungeon, keys, chests, edit tester)
   tester.try_placement(dungeon, try fill_backward(dungeon, chests, order))
@@ -50,14 +70,18 @@ type Order { keys: List<KeyId> = [], stages: List<Stage> = [] }
 // Searches depth first. It takes a test for each key, unless the chests run out on the way. If they
 // run out once the goal is open, the remaining keys are left out of the order.
 fn find_order(dungeon: Dungeon, keys: [KeyId], chests: [ChestId], edit tester: Tester) -> Order {
-  proved require every key in keys { dungeon.is_loose(key) }
+  proved require are_loose_keys(keys, dungeon) and are_free_chests(chests, dungeon)
+  claim if fails Impossible and has_been_right(dungeon) { is_impossible(dungeon) }
   claim if succeeds { result.has_only(keys) }
   claim if succeeds and has_been_right(dungeon) { result.opens_goal(dungeon, chests) }
 
   var order = Order {}, tried = Set<List<KeyId>>()
+  proof begins_with_hope(dungeon)
   loop {
     invariant order.has_only(keys) and order.stages.size == order.keys.size
-    invariant if has_been_right(dungeon) { order.is_true(dungeon, chests) }
+    invariant if has_been_right(dungeon) {
+      order.is_true(dungeon, chests) and order.keeps_hope(dungeon, tried)
+    }
 
     key_rooms = holding(dungeon, order.keys)
     verdict = tester.test(key_rooms)
@@ -75,6 +99,7 @@ fn find_order(dungeon: Dungeon, keys: [KeyId], chests: [ChestId], edit tester: T
     stage = Stage { reached: verdict.reached, untried }
     prove chests_reached == chests.count(chest => has_chest(stage.reached, dungeon, chest))
     prove if has_been_right(dungeon) { stage.is_true(dungeon, chests, order.keys) }
+    proof if has_been_right(dungeon) { passes_hope_on(dungeon, keys, chests, order.keys, stage) }
     order.stages.push(stage)
     if verdict.can_finish and untried.is_empty() { return order }
     order.advance(edit tried, proof_only(dungeon), proof_only(chests))
@@ -91,6 +116,10 @@ fn Order.advance(
 ) {
   proved require @stages.size == @keys.size + 1
   claim if succeeds { @stages.size == @keys.size }
+  claim if (old self).keeps_hope(dungeon, old tried) {
+    if succeeds { @keeps_hope(dungeon, tried) } else { not has_hope(dungeon, []) }
+  }
+
   claim if succeeds and (old self).is_true(dungeon, chests) { @is_true(dungeon, chests) }
   claim every keys: List<KeyId> {
     if (old self).has_only(keys) { @has_only(keys) }
@@ -98,11 +127,14 @@ fn Order.advance(
 
   loop {
     invariant @stages.size == @keys.size + 1
+    invariant if (old self).keeps_hope(dungeon, old tried) { @keeps_hope(dungeon, tried) }
     invariant if (old self).is_true(dungeon, chests) { @is_true(dungeon, chests) }
 
     if @stages[@keys.size].untried.pop() is some(key) {
       @keys.push(key)
-      if tried.add(@keys.sorted()) { return }
+      sorted = @keys.sorted()
+      proof order_is_ignored(dungeon, @keys, sorted)
+      if tried.add(sorted) { return }
     } else {
       _ = @stages.pop()
     }
@@ -137,6 +169,10 @@ fn holding(dungeon: Dungeon, held: [KeyId]) -> List<RoomId?> {
 // and there are no others.
 fn next_keys(dungeon: Dungeon, keys: [KeyId], held: [KeyId], verdict: Verdict) -> List<KeyId> {
   claim every key in result { keys.has(key) }
+  claim every key in keys {
+    if leads_out(key, verdict.reached, dungeon.doors.drawn) { result.has(key) }
+  }
+
   claim if keeps_in(verdict.reached, dungeon, held) {
     every key in result { not held.has(key) }
   }
@@ -163,8 +199,7 @@ fn next_keys(dungeon: Dungeon, keys: [KeyId], held: [KeyId], verdict: Verdict) -
 // the chests run out.
 fn fill_backward(dungeon: Dungeon, chests: [ChestId], order: Order) -> Placement? {
   proved require every key in order.keys { dungeon.is_loose(key) }
-  proved require chests.all_distinct(chest => chest)
-    and every chest in chests { dungeon.is_free(chest) }
+  proved require are_free_chests(chests, dungeon)
   proved require dungeon.keys.count(key => key.pin is none) <= chests.size
   claim if result is some(placement) { placement.fits(dungeon) }
   claim if order.opens_goal(dungeon, chests) {
@@ -261,7 +296,7 @@ fn Stage.count_early(self, dungeon: Dungeon, chests: [ChestId]) -> Size {
 // The loose keys, beginning with the one whose door is nearest the goal. The search takes them from
 // the end, so it opens that door as late as it can.
 fn keys_from_goal(dungeon: Dungeon) -> List<KeyId> {
-  claim every key in result { dungeon.is_loose(key) }
+  claim are_loose_keys(result, dungeon)
 
   var keys = Set<KeyId>()
   for room in graph.reachable(
@@ -271,5 +306,6 @@ fn keys_from_goal(dungeon: Dungeon) -> List<KeyId> {
     keys.extend(dungeon.doors.out_of(room).filter_map(door => door.key))
   }
 
+  keys.extend(dungeon.loose_keys())  // This adds any key whose doors aren't joined to the goal.
   keys.keys().filter(key => dungeon.keys[key].pin is none)
 }

@@ -1,6 +1,15 @@
 // The definitions and lemmas behind backward.stet's claims.
 part of backward
 
+spec fn are_loose_keys(keys: [KeyId], dungeon: Dungeon) -> Bool {
+  every key: KeyId { keys.has(key) == dungeon.is_loose(key) }
+}
+
+spec fn are_free_chests(chests: [ChestId], dungeon: Dungeon) -> Bool {
+  chests.all_distinct(chest => chest)
+    and every chest: ChestId { chests.has(chest) == dungeon.is_free(chest) }
+}
+
 spec fn Order.has_only(self, keys: [KeyId]) -> Bool {
   (every key in @keys { keys.has(key) }) and every stage in @stages {
     every key in stage.untried { keys.has(key) }
