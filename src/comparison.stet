@@ -1,10 +1,11 @@
 // Runs the old method and the new one on the same dungeon.
-import ./backward
+import ./backward { Impossible, is_impossible }
 import ./dungeon { Dungeon }
 import ./exchange
 import ./plan { Plan, Target }
 import ./shuffle { Shuffled }
-import ./tester { OutOfTests, TestLimit, Tester }
+import ./tester { OutOfTests, TestLimit, Tester, has_been_right }
+import ./walkthrough
 
 pub data Searched {
   plan: Plan,
@@ -27,9 +28,32 @@ pub spec fn Comparison.is_no_worse(self, target: Int) -> Bool {
   }
 }
 
+// The old shuffle was run in full, and this is what it gave.
+spec fn shuffle_gave(plan: Plan?, dungeon: Dungeon, seed: u32, max_tests: Int) -> Bool {
+  any shuffle.until_solvable(its_dungeon, its_seed, its_limit) returned shuffled {
+    identical(its_dungeon, dungeon)
+      and its_seed == seed
+      and its_limit == max_tests
+      and shuffled.plan == plan
+  }
+}
+
 // Fails with OutOfTests only if neither method found a placement.
 pub fn compare(dungeon: Dungeon, target: Target, seed: u32, max_tests: TestLimit) -> Comparison {
   claim if succeeds { result.is_sound(dungeon) and result.is_no_worse(target) }
+  claim if succeeds { shuffle_gave(result.shuffled.plan, dungeon, seed, max_tests) }
+
+  // **There's a result whenever the old shuffle would find one.** A refusal comes before the
+  // shuffle has run, but then there's no plan for it to find.
+  claim if fails {
+    fails Impossible or shuffle_gave(none, dungeon, seed, max_tests)
+  }
+
+  claim if fails Impossible and has_been_right(dungeon) {
+    is_impossible(dungeon) and every plan: Plan { not plan.is_sound(dungeon) }
+  } by {
+    has_no_plan(dungeon)
+  }
 
   var tester = Tester(dungeon, max_tests)
   placed: Plan? = some(backward.place(dungeon, edit tester)) catch OutOfTests(_) { none }
@@ -51,6 +75,15 @@ pub fn compare(dungeon: Dungeon, target: Target, seed: u32, max_tests: TestLimit
   Comparison {
     shuffled,
     searched: Searched { plan, tests_to_place, tests_to_exchange, is_based_on_old },
+  }
+}
+
+proof fn has_no_plan(dungeon: Dungeon) {
+  claim every plan: Plan {
+    if plan.is_sound(dungeon) { not is_impossible(dungeon) }
+  } by {
+    walkthrough.needs_a_way_through(dungeon, plan.placement.key_rooms(dungeon), plan.walkthrough)
+    prove backward.finishes(plan.placement, dungeon)
   }
 }
 

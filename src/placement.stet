@@ -25,10 +25,15 @@ pub spec fn Placement.fits(self, dungeon: Dungeon) -> Bool {
 // Accepts a placement from code that nothing is proved about.
 pub fn Placement.checked(dungeon: Dungeon, chests: [ChestId]) -> Placement? {
   claim if result is some(placement) { placement.chests == chests and placement.fits(dungeon) }
+  claim every placement: Placement {
+    if placement.chests == chests and placement.fits(dungeon) { result is not none }
+  }
 
   if chests.size != dungeon.keys.size { return none }
   var used = Set<ChestId>()
   for key, chest in chests {
+    invariant every other in used { chests[..key].has(other) }
+
     if Int(chest) >= dungeon.chests.size or used.has(chest) { return none }
     if dungeon.keys[key].pin is some(pin) and chest != pin { return none }
     used.add(chest)

@@ -1,6 +1,6 @@
 // The old method, which reshuffles the keys until the dungeon can be finished.
 import ./dungeon { ChestId, Dungeon }
-import ./old_module
+import ./old_module { Deal, OldDungeon }
 import ./placement { Placement }
 import ./plan { Plan }
 import ./tester { TestLimit }
@@ -12,8 +12,21 @@ pub spec fn Shuffled.is_sound(self, dungeon: Dungeon) -> Bool {
   if @plan is some(plan) { plan.is_sound(dungeon) }
 }
 
+// It has the C shuffle's count, and its placement if that passed.
+spec fn Shuffled.is_from(self, deal: Deal) -> Bool {
+  @tests == deal.tests
+    and (@plan is not none) == deal.verdict.can_finish
+    and if @plan is some(plan) {
+      plan.placement.chests.map(chest => Int(chest)) == deal.key_chests
+    }
+}
+
 pub fn until_solvable(dungeon: Dungeon, seed: u32, max_tests: TestLimit) -> Shuffled {
   claim result.is_sound(dungeon)
+  claim OldDungeon.shuffle.calls.size == 1
+  claim every OldDungeon.shuffle(seed: its_seed, max_tests: its_limit) returned deal {
+    its_seed == seed and its_limit == max_tests and result.is_from(deal)
+  }
 
   pins = dungeon.keys.map(key => key.pin.map(chest => Int(chest)) else old_module.absent)
   var loaded = old_module.load(dungeon)
