@@ -6,7 +6,7 @@
 // arrangement of the other keys.
 import graph
 import ./dungeon { ChestId, Door, Dungeon, KeyId, RoomId }
-import ./old_module { Verdict }
+import ./old_module { OldDungeon, Verdict }
 import ./placement { Placement }
 import ./plan { Plan }
 import ./reach { can_finish, confines, is_in, is_reach, is_within, none_left_out, opens_from }
@@ -32,6 +32,7 @@ pub spec fn finishes(placement: Placement, dungeon: Dungeon) -> Bool {
 
 pub fn place(dungeon: Dungeon, edit tester: Tester) -> Plan {
   claim if succeeds { result.is_sound(dungeon) }
+  claim tester.tests == old tester.tests + OldDungeon.test.calls.size
   claim if fails Impossible and has_been_right(dungeon) { is_impossible(dungeon) }
 
   search(dungeon, edit tester) else panic("the C tester gave a wrong answer")
@@ -41,6 +42,7 @@ pub fn place(dungeon: Dungeon, edit tester: Tester) -> Plan {
 fn search(dungeon: Dungeon, edit tester: Tester) -> Plan? {
   claim if succeeds and result is some(plan) { plan.is_sound(dungeon) }
   claim if succeeds and has_been_right(dungeon) { result is not none }
+  claim tester.tests == old tester.tests + OldDungeon.test.calls.size
   claim if fails Impossible and has_been_right(dungeon) { is_impossible(dungeon) }
 
   keys = keys_from_goal(dungeon)
@@ -72,6 +74,7 @@ type Order { keys: List<KeyId> = [], stages: List<Stage> = [] }
 fn find_order(dungeon: Dungeon, keys: [KeyId], chests: [ChestId], edit tester: Tester) -> Order {
   proved require are_loose_keys(keys, dungeon) and are_free_chests(chests, dungeon)
   claim if fails Impossible and has_been_right(dungeon) { is_impossible(dungeon) }
+  claim tester.tests == old tester.tests + OldDungeon.test.calls.size
   claim if succeeds { result.has_only(keys) }
   claim if succeeds and has_been_right(dungeon) { result.opens_goal(dungeon, chests) }
 

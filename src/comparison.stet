@@ -2,6 +2,7 @@
 import ./backward { Impossible, is_impossible }
 import ./dungeon { Dungeon }
 import ./exchange
+import ./old_module { OldDungeon }
 import ./plan { Plan, Target }
 import ./shuffle { Shuffled }
 import ./tester { OutOfTests, TestLimit, Tester, has_been_right }
@@ -38,10 +39,27 @@ spec fn shuffle_gave(plan: Plan?, dungeon: Dungeon, seed: u32, max_tests: Int) -
   }
 }
 
+// The backward search ended with this many tests used, whether or not they had run out.
+spec fn placing_took(tests: Int) -> Bool {
+  (any backward.place(_, tester) returned _ { tester.tests == tests })
+    or any backward.place(_, tester) failed _ { tester.tests == tests }
+}
+
 // Fails with OutOfTests only if neither method found a placement.
 pub fn compare(dungeon: Dungeon, target: Target, seed: u32, max_tests: TestLimit) -> Comparison {
   claim if succeeds { result.is_sound(dungeon) and result.is_no_worse(target) }
   claim if succeeds { shuffle_gave(result.shuffled.plan, dungeon, seed, max_tests) }
+
+  // **The counts of tests are the true ones.** The old method's is the one that the C code gave.
+  claim if succeeds {
+    searched = result.searched
+    searched.tests_to_place + searched.tests_to_exchange == OldDungeon.test.calls.size <= max_tests
+  }
+
+  claim if succeeds { placing_took(result.searched.tests_to_place) }
+  claim if succeeds {
+    any OldDungeon.shuffle returned deal { deal.tests == result.shuffled.tests }
+  }
 
   // **There's a result whenever the old shuffle would find one.** A refusal comes before the
   // shuffle has run, but then there's no plan for it to find.

@@ -1,6 +1,7 @@
 // Exchanges keys between chests to bring the backtracking toward a target.
 import random
 import ./dungeon { ChestId, Dungeon, KeyId }
+import ./old_module { OldDungeon }
 import ./placement { Placement }
 import ./plan { Plan, Target }
 import ./tester { OutOfTests, Tester }
@@ -21,6 +22,7 @@ pub fn approach(
   claim result.is_sound(dungeon)
   claim result.distance_from(target) <= first.distance_from(target)
   claim result.out_of_reach.size <= first.out_of_reach.size
+  claim tester.tests == old tester.tests + OldDungeon.test.calls.size
 
   keys = dungeon.loose_keys()
   chests = dungeon.free_chests()

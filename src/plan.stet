@@ -2,6 +2,7 @@
 import ./dungeon { Dungeon, KeyId }
 import ./old_module { Verdict }
 import ./placement { Placement }
+import ./reach { is_in }
 import ./walkthrough { Walkthrough }
 
 // The amount of backtracking that a student asks for, in steps.
@@ -22,6 +23,11 @@ pub fn Plan.of(dungeon: Dungeon, placement: Placement, verdict: Verdict) -> Plan
   proved require placement.fits(dungeon)
   claim (result is not none) == verdict.can_finish
   claim if result is some(plan) { plan.placement == placement and plan.is_sound(dungeon) }
+  claim if result is some(plan) {
+    every key, room in placement.key_rooms(dungeon) {
+      plan.out_of_reach.count(marked => Int(marked) == key) == Int(not is_in(verdict.reached, room))
+    }
+  }
 
   if not verdict.can_finish { return none }
   key_rooms = placement.rooms(dungeon)
@@ -30,6 +36,12 @@ pub fn Plan.of(dungeon: Dungeon, placement: Placement, verdict: Verdict) -> Plan
 
   var out_of_reach = List<KeyId>()
   for key, room in key_rooms {
+    invariant every marked in out_of_reach { Int(marked) < key }
+    invariant every done in 0..key {
+      out_of_reach.count(marked => Int(marked) == done)
+        == Int(not is_in(verdict.reached, key_rooms[done]))
+    }
+
     if not verdict.reached[Int(room)] { out_of_reach.push(KeyId(key)) }
   }
 
