@@ -61,6 +61,9 @@ pub fn compare(dungeon: Dungeon, target: Target, seed: u32, max_tests: TestLimit
     any OldDungeon.shuffle returned deal { deal.tests == result.shuffled.tests }
   }
 
+  // Keys that the backward search has placed are never thrown away.
+  claim if fails { backward.place failed _ }
+
   // **There's a result whenever the old shuffle would find one.** A refusal comes before the
   // shuffle has run, but then there's no plan for it to find.
   claim if fails {
