@@ -1,3 +1,5 @@
+import sim
+import tasks
 import ./model
 import ./samples
 
@@ -99,4 +101,21 @@ test "the search backs out of closets that would use up the only chest" {
   (plan, tests) = placed(text)
   expect plan.placement.chests[0] == ChestId(0) and plan.out_of_reach.is_empty()
   expect tests == 22 + 3 + 20  // Each closet wastes one.
+}
+
+test "a wrong answer from the C tester stops the program" {
+  nowhere = Verdict { can_finish: false, reached: [true, false] }
+  everywhere = Verdict { can_finish: true, reached: [true, true] }
+
+  // In the first, it rejects a good placement. In the second, it passes a key behind its own door.
+  (chest, answers) = each(
+    ("r0", [everywhere, nowhere, everywhere, nowhere]),
+    ("r1", [everywhere, everywhere, everywhere, everywhere]),
+  )
+
+  for answer in answers { OldDungeon.test.answer_next(answer) }
+  sim.allow_panics(1)
+  expect tasks.isolated(() => placed("{samples.corridor(1)}chest {chest}")) fails tasks.StopReport {
+    ..,
+  }
 }
