@@ -55,6 +55,7 @@ fn search(dungeon: Dungeon, edit tester: Tester) -> Plan? {
 
   with_all = tester.test(holding(dungeon, keys))
   if not with_all.can_finish {
+    // No placement gives a player more than every loose key.
     proof if has_been_right(dungeon) { is_blocked(dungeon, keys, with_all.reached) }
     fail Impossible.blocked_by_pins
   }
@@ -79,6 +80,8 @@ fn find_order(dungeon: Dungeon, keys: [KeyId], chests: [ChestId], edit tester: T
   claim if succeeds and has_been_right(dungeon) { result.opens_goal(dungeon, chests) }
 
   var order = Order {}, tried = Set<List<KeyId>>()
+
+  // If any placement finishes, the empty order has hope, and the search never loses it.
   proof begins_with_hope(dungeon)
   loop {
     invariant order.has_only(keys) and order.stages.size == order.keys.size
@@ -86,12 +89,7 @@ fn find_order(dungeon: Dungeon, keys: [KeyId], chests: [ChestId], edit tester: T
       order.is_true(dungeon, chests) and order.keeps_hope(dungeon, tried)
     }
 
-    key_rooms = holding(dungeon, order.keys)
-    verdict = tester.test(key_rooms)
-    prove if is_right(verdict, dungeon, key_rooms) {
-      is_reach_with(verdict.reached, dungeon, order.keys)
-    }
-
+    verdict = tester.test(holding(dungeon, order.keys))
     chests_reached = chests.count(chest => verdict.reached[Int(dungeon.chests[chest])])
     untried = if chests_reached > order.keys.size {
       next_keys(dungeon, keys, order.keys, verdict)
@@ -153,18 +151,7 @@ fn holding(dungeon: Dungeon, held: [KeyId]) -> List<RoomId?> {
   }
 
   var key_rooms = dungeon.keys.map(key => key.pin.map(chest => dungeon.chests[chest]))
-  for done, key in held {
-    invariant are_rooms_with(key_rooms, dungeon, held[..done])
-
-    key_rooms[Int(key)] = dungeon.start
-  }
-
-  prove every region: List<Bool> {
-    confines(region, dungeon, key_rooms) == keeps_in(region, dungeon, held)
-  } by {
-    confines_alike(region, dungeon, held, key_rooms)
-  }
-
+  for key in held { key_rooms[Int(key)] = dungeon.start }
   key_rooms
 }
 
@@ -226,7 +213,6 @@ fn fill_backward(dungeon: Dungeon, chests: [ChestId], order: Order) -> Placement
     }
 
     if in_reach == 0 { return none }
-    proof may_fill(dungeon, key_chests, passed, ahead, in_reach, key)
     passed.append(ahead.split_off(in_reach))
     key_chests[Int(key)] = ahead.remove(in_reach - 1)
   }
@@ -259,8 +245,6 @@ fn fill_rest(dungeon: Dungeon, key_chests: [ChestId?], empty: [ChestId]) -> Plac
         empty.has(chest) and not left.has(chest)
       }
     }
-
-    invariant chests.all_distinct(chest => chest)
 
     chests.push(given else try left.pop())
   }

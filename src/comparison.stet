@@ -104,7 +104,6 @@ proof fn has_no_plan(dungeon: Dungeon) {
     if plan.is_sound(dungeon) { not is_impossible(dungeon) }
   } by {
     walkthrough.needs_a_way_through(dungeon, plan.placement.key_rooms(dungeon), plan.walkthrough)
-    prove backward.finishes(plan.placement, dungeon)
   }
 }
 

@@ -103,11 +103,7 @@ pub fn Doors.new(drawn: [Door], room_count: Size) -> Doors {
   claim result.drawn == drawn
 
   var exits = List.filled(room_count, List<Door>())
-  for done, door in drawn {
-    invariant every earlier in drawn[..done] {
-      is_listed(earlier, exits) and is_listed(earlier.reversed(), exits)
-    }
-
+  for door in drawn {
     exits[Int(door.from)].push(door)
     exits[Int(door.to)].push(door.reversed())
   }

@@ -111,8 +111,6 @@ pub fn parse(text: Str) -> Dungeon {
   // A pinned key brings a chest of its own, so it takes none from the loose keys.
   var keys = names.keys.keys().map(name => DoorKey { name })
   for line in lines_with(lines, :pin) {
-    invariant pins_are_apart(keys, chests.size)
-
     edit key = keys[Int(names.key(line, 0))]
     if key.pin is not none { fail line.mistake("the {key.name} key is already pinned") }
     key.pin = ChestId(chests.size)

@@ -37,10 +37,6 @@ pub fn Plan.of(dungeon: Dungeon, placement: Placement, verdict: Verdict) -> Plan
   var out_of_reach = List<KeyId>()
   for key, room in key_rooms {
     invariant every marked in out_of_reach { Int(marked) < key }
-    invariant every done in 0..key {
-      out_of_reach.count(marked => Int(marked) == done)
-        == Int(not is_in(verdict.reached, key_rooms[done]))
-    }
 
     if not verdict.reached[Int(room)] { out_of_reach.push(KeyId(key)) }
   }

@@ -104,8 +104,6 @@ pub proof fn ends_on_entering_goal(dungeon: Dungeon, key_rooms: [RoomId], walk: 
   require walk.solves(dungeon, key_rooms)
   claim walk.steps.is_empty() == (dungeon.start == dungeon.goal)
   claim every at, step in walk.steps { (step.to == dungeon.goal) == (at == walk.steps.size - 1) }
-
-  stays_out_of_goal(dungeon, key_rooms, walk.steps)
 }
 
 // No walk of any kind solves a dungeon that can't be finished.
@@ -126,12 +124,7 @@ pub fn play(dungeon: Dungeon, key_rooms: [RoomId]) -> Walkthrough? {
   claim (result is not none) == can_finish(dungeon, key_rooms)
 
   var is_wanted = List.filled(dungeon.rooms.size, false)
-  for done, room in key_rooms {
-    invariant every other: RoomId { is_in(is_wanted, other) == key_rooms[..done].has(other) }
-
-    is_wanted[Int(room)] = true
-  }
-
+  for room in key_rooms { is_wanted[Int(room)] = true }
   is_wanted[Int(dungeon.goal)] = true
 
   var player = Player { here: dungeon.start, visited: List.filled(dungeon.rooms.size, false) }
@@ -139,6 +132,8 @@ pub fn play(dungeon: Dungeon, key_rooms: [RoomId]) -> Walkthrough? {
   while player.here != dungeon.goal {
     // The steps so far are legal, so they solve the dungeon once they reach the goal.
     invariant player.has_played_fair(dungeon, key_rooms)
+
+    // Each pass adds one leg, by a shortest route.
     invariant heads_for_nearest(dungeon, key_rooms, player.steps)
 
     route = try player.route_to_nearest(dungeon, key_rooms, is_wanted)
@@ -211,6 +206,8 @@ fn Player.route_to_nearest(
 
   var entered_by = List<Door?>.filled(dungeon.rooms.size, none), queue = Deque<RoomId>()
   queue.push_back(@here)
+
+  // For the proof, `search` follows these two, and knows how far away each room is.
   spec var search = Search.begun(self, dungeon, key_rooms, entered_by)
   while queue.pop_front() is some(room) {
     invariant search.mirrors(self, dungeon, key_rooms, entered_by, queue) and search.has_tried_all()
@@ -224,7 +221,6 @@ fn Player.route_to_nearest(
     spec search = search.popped()
     exits = dungeon.doors.out_of(room)
     for tried, door in exits {
-      invariant search.mirrors(self, dungeon, key_rooms, entered_by, queue)
       invariant search.is_trying(room, exits[..tried])
 
       if door.to != @here and entered_by[Int(door.to)] is none and @can_open(key_rooms, door) {

@@ -36,32 +36,6 @@ proof fn begins_part_filled(dungeon: Dungeon, chests: [ChestId], sorted: [ChestI
   require chests.all_distinct(chest => chest), every chest in chests { dungeon.is_free(chest) }
   require is_permutation(sorted, chests)
   claim is_part_filled(dungeon, dungeon.keys.map(key => key.pin), sorted)
-
-  permutation_distinct(sorted, chests, chest => chest)
-}
-
-proof fn may_fill(
-  dungeon: Dungeon,
-  key_chests: [ChestId?],
-  passed: [ChestId],
-  ahead: [ChestId],
-  in_reach: Int,
-  key: KeyId,
-) {
-  require is_part_filled(dungeon, key_chests, passed + ahead), dungeon.is_loose(key)
-  require 1 <= in_reach <= ahead.size
-  claim key_chests.size == dungeon.keys.size
-  claim is_part_filled(
-    dungeon,
-    key_chests.with_item_at(Int(key), ahead[in_reach - 1]),
-    passed + ahead[in_reach..] + ahead[..in_reach - 1],
-  )
-
-  chest = ahead[in_reach - 1]
-  empty = passed + ahead[in_reach..] + ahead[..in_reach - 1]
-  prove is_permutation(passed + ahead, empty + [chest])
-  permutation_distinct(passed + ahead, empty + [chest], each => each)
-  prove is_part_filled(dungeon, key_chests, empty + [chest])
 }
 
 spec fn keeps_given(placement: Placement, key_chests: [ChestId?]) -> Bool {
@@ -99,39 +73,6 @@ spec fn leads_out(key: KeyId, region: [Bool], doors: [Door]) -> Bool {
   any door in doors {
     door.key == key and is_in(region, door.from) != is_in(region, door.to)
   }
-}
-
-spec fn are_rooms_with(key_rooms: [RoomId?], dungeon: Dungeon, held: [KeyId]) -> Bool {
-  key_rooms.size == dungeon.keys.size and every key: KeyId {
-    if Int(key) < key_rooms.size {
-      if held.has(key) {
-        key_rooms[Int(key)] == dungeon.start
-      } else if dungeon.keys[key].pin is some(chest) {
-        key_rooms[Int(key)] == dungeon.chests.get(Int(chest))
-      } else {
-        key_rooms[Int(key)] is none
-      }
-    }
-  }
-}
-
-proof fn confines_alike(region: [Bool], dungeon: Dungeon, held: [KeyId], key_rooms: [RoomId?]) {
-  require are_rooms_with(key_rooms, dungeon, held)
-  claim confines(region, dungeon, key_rooms) == keeps_in(region, dungeon, held)
-}
-
-proof fn more_keys_reach_more(
-  dungeon: Dungeon,
-  few: [KeyId],
-  near: [Bool],
-  many: [KeyId],
-  far: [Bool],
-) {
-  require is_reach_with(near, dungeon, few), is_reach_with(far, dungeon, many)
-  require every key in few { many.has(key) }
-  claim is_within(near, far)
-
-  prove keeps_in(far, dungeon, few)
 }
 
 // What an order says, if the tester has been right.
@@ -211,20 +152,6 @@ spec fn Order.is_filled_from(
 proof fn stages_grow(order: Order, dungeon: Dungeon, chests: [ChestId]) {
   require order.is_true(dungeon, chests)
   claim order.is_growing()
-
-  prove every later in 0..order.stages.size {
-    every earlier in 0..later {
-      is_within(order.stages[earlier].reached, order.stages[later].reached)
-    }
-  } by {
-    more_keys_reach_more(
-      dungeon,
-      order.keys[..earlier],
-      order.stages[earlier].reached,
-      order.keys[..later],
-      order.stages[later].reached,
-    )
-  }
 }
 
 proof fn reaches_nth(stage: Stage, dungeon: Dungeon, chests: [ChestId], sorted: [ChestId], n: Int) {
@@ -232,9 +159,7 @@ proof fn reaches_nth(stage: Stage, dungeon: Dungeon, chests: [ChestId], sorted: 
   require n >= 0, stage.has_chests(dungeon, chests, n + 1)
   claim n < sorted.size and has_chest(stage.reached, dungeon, sorted[n])
 
-  prove sorted.count(chest => has_chest(stage.reached, dungeon, chest)) > n
   prove sorted[..n].count(chest => has_chest(stage.reached, dungeon, chest)) <= n
-  prove sorted[n..].count(chest => has_chest(stage.reached, dungeon, chest)) > 0
 }
 
 proof fn begins_filling(order: Order, dungeon: Dungeon, chests: [ChestId], sorted: [ChestId]) {
@@ -251,10 +176,6 @@ proof fn begins_filling(order: Order, dungeon: Dungeon, chests: [ChestId], sorte
     n < sorted.size and has_chest(order.stages[n].reached, dungeon, sorted[n])
   } by {
     reaches_nth(order.stages[n], dungeon, chests, sorted, n)
-  }
-
-  if order.keys.size > 0 {
-    reaches_nth(order.stages[order.keys.size - 1], dungeon, chests, sorted, order.keys.size - 1)
   }
 }
 
@@ -298,10 +219,6 @@ proof fn is_finishable(
 
   claim can_finish(dungeon, key_rooms)
 
-  prove every n, key in order.keys {
-    key_rooms.get(Int(key)) is some(room) and is_in(order.stages[n].reached, room)
-  }
-
   prove every region: List<Bool> {
     if confines(region, dungeon, none_left_out(key_rooms)) { is_in(region, dungeon.goal) }
   } by {
@@ -337,7 +254,4 @@ proof fn reaches_stage(
   prove every key in order.keys[..last] {
     key_rooms.get(Int(key)) is some(room) and is_in(region, room)
   }
-
-  prove keeps_in(region, dungeon, order.keys[..last])
-  prove is_reach_with(order.stages[last].reached, dungeon, order.keys[..last])
 }

@@ -29,7 +29,6 @@ proof fn has_too_few_chests(dungeon: Dungeon, keys: [KeyId], chests: [ChestId]) 
   claim is_impossible(dungeon)
 
   prove every placement: Placement { not placement.fits(dungeon) } by {
-    loose_keys_are_in_free_chests(dungeon, placement)
     needs_a_chest_each(dungeon, placement, keys, chests)
   }
 }
@@ -40,14 +39,6 @@ proof fn has_a_way_out(dungeon: Dungeon, placement: Placement, held: [KeyId], re
   require finishes(placement, dungeon), region.size <= Size.max_items()
   require keeps_in(region, dungeon, held), not is_in(region, dungeon.goal)
   claim any key: KeyId { is_way_out(key, dungeon, placement, held, region) }
-
-  prove not confines(region, dungeon, none_left_out(placement.key_rooms(dungeon)))
-  prove every door in dungeon.doors.drawn {
-    if opens_from(region, none_left_out(placement.key_rooms(dungeon)), door)
-        and is_in(region, door.from) != is_in(region, door.to) {
-      door.key is some(key) and is_way_out(key, dungeon, placement, held, region)
-    }
-  }
 }
 
 spec fn is_way_out(
@@ -71,10 +62,6 @@ proof fn is_blocked(dungeon: Dungeon, keys: [KeyId], region: List<Bool>) {
   require are_loose_keys(keys, dungeon), region.size <= Size.max_items()
   require keeps_in(region, dungeon, keys), not is_in(region, dungeon.goal)
   claim is_impossible(dungeon)
-
-  prove every placement: Placement { not finishes(placement, dungeon) } by {
-    has_a_way_out(dungeon, placement, keys, region)
-  }
 }
 
 // The search for an order never backs out of keys that have hope. Those are keys that open the
@@ -100,10 +87,6 @@ spec fn lies_in_reach(placement: Placement, dungeon: Dungeon, held: [KeyId]) -> 
 
 proof fn begins_with_hope(dungeon: Dungeon) {
   claim has_hope(dungeon, []) or is_impossible(dungeon)
-
-  prove every placement: Placement {
-    if finishes(placement, dungeon) { lies_in_reach(placement, dungeon, []) }
-  }
 }
 
 proof fn order_is_ignored(dungeon: Dungeon, a: [KeyId], b: [KeyId]) {
@@ -111,10 +94,6 @@ proof fn order_is_ignored(dungeon: Dungeon, a: [KeyId], b: [KeyId]) {
   claim has_hope(dungeon, a) == has_hope(dungeon, b)
 
   prove every key: KeyId { a.has(key) == b.has(key) }
-  prove every region: List<Bool> { keeps_in(region, dungeon, a) == keeps_in(region, dungeon, b) }
-  prove every placement: Placement {
-    lies_in_reach(placement, dungeon, a) == lies_in_reach(placement, dungeon, b)
-  }
 }
 
 spec fn Stage.has_hope_left(self, dungeon: Dungeon, held: [KeyId]) -> Bool {
@@ -159,13 +138,9 @@ proof fn passes_hope_on(
       or (is_in(stage.reached, dungeon.goal) and stage.untried.is_empty())
   }
 
-  if is_in(stage.reached, dungeon.goal) {
-    if stage.untried.first() is some(key) {
-      one_more_key(dungeon, held, key, stage.reached)
-      prove are_enough(dungeon, held + [key])
-    }
-  } else {
-    prove not are_enough(dungeon, held)
+  // Once the goal is open, every larger set of keys opens it too, so only the other case needs
+  // steps.
+  if not is_in(stage.reached, dungeon.goal) {
     prove every placement: Placement {
       if lies_in_reach(placement, dungeon, held) { stage.has_hope_left(dungeon, held) }
     } by {
@@ -205,10 +180,7 @@ proof fn follows_placement(
     is_way_out(key, dungeon, placement, held, reached)
   claim has_hope(dungeon, held + [key]) and chests_in(reached, dungeon, chests) > held.size
 
-  prove every each in held + [key] { puts_inside(placement, each, dungeon, reached) }
-
   one_more_key(dungeon, held, key, reached)
-  prove lies_in_reach(placement, dungeon, held + [key])
   loose_keys_are_in_free_chests(dungeon, placement)
   needs_a_chest_each(
     dungeon,

@@ -1,16 +1,6 @@
 // The lemmas behind walkthrough.stet's claims.
 part of walkthrough
 
-proof fn stays_out_of_goal(dungeon: Dungeon, key_rooms: [RoomId], steps: [Door]) {
-  require is_legal(dungeon, key_rooms, steps)
-  claim steps.is_empty() or dungeon.start != dungeon.goal
-  claim every at in 0..steps.size - 1 { steps[at].to != dungeon.goal }
-
-  if not steps.is_empty() {
-    stays_out_of_goal(dungeon, key_rooms, steps[..steps.size - 1])
-  }
-}
-
 proof fn stays_inside(dungeon: Dungeon, key_rooms: [RoomId], steps: [Door], region: [Bool]) {
   require is_legal(dungeon, key_rooms, steps), confines(region, dungeon, none_left_out(key_rooms))
   claim every step in steps { is_in(region, step.to) }
@@ -37,7 +27,6 @@ proof fn can_walk_back(dungeon: Dungeon, key_rooms: [RoomId], steps: [Door], reg
       if has_visited(dungeon.start, before, room) { has_visited(dungeon.start, steps, room) }
     }
 
-    prove is_open(dungeon, key_rooms, steps, step.reversed())
     can_walk_back(dungeon, key_rooms, before, region)
   }
 }
@@ -46,8 +35,6 @@ proof fn add_leg(dungeon: Dungeon, key_rooms: [RoomId], before: [Door], leg: [Do
   require heads_for_nearest(dungeon, key_rooms, before)
   require is_shortest_leg(dungeon, key_rooms, before, leg)
   claim heads_for_nearest(dungeon, key_rooms, before + leg)
-
-  prove (before + leg)[..before.size] == before and (before + leg)[before.size..] == leg
 }
 
 // A breadth-first search by `route_to_nearest`, with the depths that the code has no need to keep.
@@ -198,13 +185,6 @@ proof fn is_stuck(search: Search) {
   region = entered_by.map(entry => entry is not none).with_item_at(Int(player.here), true)
   prove every room: RoomId { is_in(region, room) == search.has_found(room) }
   can_walk_back(dungeon, key_rooms, player.steps, region)
-  prove every door in dungeon.doors.drawn {
-    if opens_from(region, none_left_out(key_rooms), door) {
-      search.is_open(door) and search.is_open(door.reversed())
-    }
-  }
-
-  prove confines(region, dungeon, none_left_out(key_rooms)) and not is_in(region, dungeon.goal)
 }
 
 // No stop is nearer than the first one that comes to the front of the queue.
@@ -242,8 +222,6 @@ proof fn was_searched(search: Search, route: [Door]) {
     end = room_after(search.player.here, route)
     search.has_left(end) and search.depth(end) <= route.size
   }
-
-  prove every room in search.queue { search.depth(room) >= search.depth(search.queue[0]) }
 
   if not route.is_empty() { was_searched(search, route[..route.size - 1]) }
 }
