@@ -55,17 +55,30 @@ Lines may come in any order, a name is one word, and `#` begins a comment. See e
 | `pin KEY ROOM` | Fixes a key in a room. It doesn't use up a chest. |
 
 ## What's proved, checked and tested
-These are **proved** of the results that are handed over to be printed, whatever the C module answers:
-- Each walkthrough goes from the start to the goal through the dungeon's doors, and passes a locked door only after visiting its key's room. Its backtracking is counted exactly.
-- The new result is never further from the target than a successful old placement.
-- Exchanging keys leaves each one in exactly one chest of its own, and never moves a pinned key.
+The proofs begin with the dungeon as it was read, and end with the results that are handed over to be printed. They don't look inside the C code, or show that a run ends and never panics.
+
+These are **proved,** whatever the C module answers:
+- Each walkthrough goes from the start through the dungeon's doors, passes a locked door only after visiting its key's room, and ends on first entering the goal. Its backtracking is counted exactly.
+- The player always takes a shortest open route to a key that they lack, or to the goal, and gets stuck only if the placement can't be finished at all.
+- Placing keys backward and exchanging them leave each one in exactly one chest of its own, and never move a pinned key.
+- The new result is never further from the target than a successful old placement. That placement is the C shuffle's own, for your seed and limit.
+- The program says that it ran out of tests only if neither method found a placement.
+- The new method's counts add up to its calls of the C tester, are split where placing ended, and keep to the limit. The old method's count is the one that the C shuffle gave.
+- The keys that a placement lists as out of reach are those in rooms that the tester's answer for it left out.
+
+These are **proved if the C tester answers truly,** about the goal and about which rooms a player can reach:
+- The backward search's placement can be finished, and filling it never runs out of chests.
+- A dungeon is called impossible only if no placement finishes it, however many keys it has. The old shuffle isn't run then, but it couldn't have succeeded. So the program never refuses a dungeon, or gives up on it, if the old shuffle would have found a placement.
 
 These are **checked on every run,** and the program stops if one fails:
-- The C shuffle's placement and the backward placement have each key exactly once, with the pinned keys in place.
-- A placement that the C tester passed can really be walked.
+- The C shuffle's placement has each key exactly once, with the pinned keys in place.
+- A placement that the C tester passed can really be walked, and the tester passes the backward placement. Nothing checks its other answers as it runs, so a faulty tester could still cause a wrong refusal or a wrong "(out of reach)".
 
 These are **only tested:**
-- Reading the file and wording the results. A test follows the printed walkthroughs by the file's text alone.
-- The C module, and the counts of tests that are shown.
-- That a dungeon is called impossible only if it is, and that exchanges get as close to the target as any placement with every key in reach. Both are compared with trying every placement of small dungeons. The exchanges are random, so they can miss the closest one.
-- That the player takes the nearest key.
+- The C module and the code that passes it the dungeon and the keys' rooms. The tester is compared with a model, and the shuffle's count with the lowest limit that it succeeds with.
+- Reading the file, the exit codes, and which reason a refusal gives.
+- Wording the results. A test follows what's printed for hundreds of dungeons by the file's text alone, and checks each step, "unlock", "take" and mark. Others check the printed counts of tests.
+- Which of two equally short routes the player takes. A model has to take the same doors.
+- That exchanges get as close to the target as any placement with every key in reach, by trying every placement of small dungeons. The exchanges are random, so they can miss the closest one.
+
+The claims stand at the top of the functions that they're about, and `stet prove --list-claims` lists them. src/reach.stet defines "can be finished", `has_been_right` in src/tester.stet is what's assumed of the tester, and the longer arguments are in src/proofs/.
