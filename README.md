@@ -64,7 +64,7 @@ These are **proved,** whatever the C module answers:
 - The new result is never further from the target than a successful old placement. That placement is the C shuffle's own, for your seed and limit.
 - The program says that it ran out of tests only if neither method found a placement.
 - The new method's counts add up to its calls of the C tester, are split where placing ended, and keep to the limit. The old method's count is the one that the C shuffle gave.
-- The keys that a placement lists as out of reach are those in rooms that the tester's answer for it left out.
+- Given an answer from the tester, a key is listed as out of reach exactly if that answer leaves out its room. That the right answer is used, and the list is carried through to the output, is only tested.
 
 These are **proved if the C tester answers truly,** about the goal and about which rooms a player can reach:
 - The backward search's placement can be finished, and filling it never runs out of chests.
