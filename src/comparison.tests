@@ -37,3 +37,21 @@ test "there's a result whenever the old shuffle finds one, however few tests are
 
   expect shuffled > 100
 }
+
+// The hall has two chests, and there are two locks on the way out. A key to the bare room mustn't
+// take one of those chests, but each side room gives back the chest that its key uses.
+test "a hall with many side rooms leaves tests for exchanging" {
+  var text = "start hall\ngoal exit\ndoor hall gate red\ndoor gate exit blue\n"
+  for side in 0..16 { text.add("door hall side{side} k{side}\nchest side{side}\n") }
+  text.add("door hall bare jade\nchest hall\nchest hall\nchest exit\n")
+
+  searched = compare(samples.parsed(text), 6, 1, 10_000).searched
+  expect searched.plan.walkthrough.backtracking == 6 and not searched.is_based_on_old
+}
+
+test "five locks among twenty closets don't defeat the new method" {
+  var text = samples.corridor(5) + "chest r0\n".repeat(5)
+  for closet in 0..20 { text.add("door r0 closet{closet} c{closet}\nchest r5\n") }
+
+  expect compare(samples.parsed(text), 0, 1, 10_000).searched.plan.walkthrough.backtracking == 0
+}
