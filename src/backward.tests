@@ -63,6 +63,24 @@ test "a dungeon that's built around a solution is never refused" {
   expect revised > 100  // The search had to back out of dead ends.
 }
 
+test "with no loops, pins or shared keys, scarce chests cost no extra tests" (seed: u32) {
+  (plan, tests) = placed(samples.branching_text(seed, each(12, 60), tangle: 0.0))
+  expect tests <= plan.placement.chests.size + 3
+}
+
+test "with loops, pins and shared keys, placing leaves most tests for exchanging" {
+  var revised = 0
+  for seed in 0..400 {
+    text = samples.branching_text(u32(seed), 20 + seed % 41, tangle: 0.15)
+    (plan, tests) = placed(text)
+    dungeon = samples.parsed(text)
+    expect tests < 5000 and model.can_finish(dungeon, plan.placement.rooms(dungeon))
+    if tests > dungeon.loose_keys().size + 3 { revised += 1 }
+  }
+
+  expect revised > 0  // The search had to back out of dead ends.
+}
+
 test "with a chest in each room, it takes a test for each key and three more" (seed: u32) {
   (plan, tests) = placed(samples.winding_text(seed, 40))
   expect tests == plan.placement.chests.size + 3 and plan.out_of_reach.is_empty()

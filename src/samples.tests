@@ -84,6 +84,31 @@ pub fn solvable_text(seed: u32, keys: Size) -> Text {
   "start r0\ngoal r{rooms - 1}\n{lines.join("\n")}\n"
 }
 
+// Some placement finishes this dungeon, which has one chest for each key. Its rooms branch from a
+// hall and from each other. Those up to the goal can be opened in turn, and the rest would waste
+// chests. `tangle` is each room's chance of a loop, of a shared key and of a pinned one.
+pub fn branching_text(seed: u32, rooms: Size, tangle: F64) -> Text {
+  var rng = random.new(seed), lines = List<Text>(), keys = List<Text>()
+  goal = rng.between(rooms / 6, rooms - 1)
+  chance_of_hall = rng.float()
+  for room in 1..rooms {
+    from = if rng.chance(chance_of_hall) { 0 } else { rng.between(max(room - 3, 0), room - 1) }
+    if rng.chance(tangle) { lines.push("door r{rng.below(room)} r{room} x{room}\nchest r{goal}") }
+    if rng.chance(tangle) and rng.choice(keys) is some(key) {
+      lines.push("door r{from} r{room} {key}")
+      continue
+    }
+
+    keys.push("k{room}")
+    lines.push("door r{from} r{room} k{room}")
+    home = if room > goal { goal } else if rng.chance(0.5) { room - 1 } else { rng.below(room) }
+    lines.push(if rng.chance(tangle) { "pin k{room} r{home}" } else { "chest r{home}" })
+  }
+
+  rng.shuffle(edit lines)
+  "start r0\ngoal r{goal}\n{lines.join("\n")}\n"
+}
+
 // A tangled dungeon with one chest for each loose key. Many of these have no solution.
 pub fn scarce_text(seed: u32) -> Text {
   var rng = random.stream(seed, 2), text = tangled_text(seed)
