@@ -6,6 +6,7 @@
 // arrangement of the other keys.
 import graph
 import ./dungeon { ChestId, Door, Dungeon, KeyId, RoomId }
+import ./key_choice
 import ./old_module { OldDungeon, Verdict }
 import ./placement { Placement }
 import ./plan { Plan }
@@ -92,7 +93,8 @@ fn find_order(dungeon: Dungeon, keys: [KeyId], chests: [ChestId], edit tester: T
     verdict = tester.test(holding(dungeon, order.keys))
     chests_reached = chests.count(chest => verdict.reached[Int(dungeon.chests[chest])])
     untried = if chests_reached > order.keys.size {
-      next_keys(dungeon, keys, order.keys, verdict)
+      next = next_keys(dungeon, keys, order.keys, verdict)
+      key_choice.best_last(dungeon, next, order.keys, chests_reached - order.keys.size)
     } else {
       []
     }
@@ -280,8 +282,8 @@ fn Stage.count_early(self, dungeon: Dungeon, chests: [ChestId]) -> Size {
   chests.partition_point(chest => @reached[Int(dungeon.chests[chest])])
 }
 
-// The loose keys, beginning with the one whose door is nearest the goal. The search takes them from
-// the end, so it opens that door as late as it can.
+// The loose keys, beginning with the one whose door is nearest the goal. The search takes equally
+// promising keys from the end, so it opens that door late.
 fn keys_from_goal(dungeon: Dungeon) -> List<KeyId> {
   claim are_loose_keys(result, dungeon)
 

@@ -48,16 +48,27 @@ test "with up to nine keys and no chest to spare, it refuses just the dungeons t
   expect refused > 20 and placed_with_many > 20
 }
 
+// The search guesses that one key will open this vault, but it takes two.
+const decoy = """
+  door r0 left oak
+  door r0 right ash
+  door right vault jade
+  pin jade left
+  chest vault
+  chest vault
+  """
+
 test "a dungeon that's built around a solution is never refused" {
   var revised = 0
   for seed in 0..400 {
-    keys = 5 + seed % 16
-    text = samples.solvable_text(u32(seed), keys)
-    (plan, tests) = placed(text)
-    dungeon = samples.parsed(text)
-    expect Placement.checked(dungeon, plan.placement.chests) is not none
-    expect model.can_finish(dungeon, plan.placement.rooms(dungeon))
-    if tests > keys + 3 { revised += 1 }
+    plain = samples.solvable_text(u32(seed), 5 + seed % 16)
+    for text in [plain, plain + decoy] {
+      (plan, tests) = placed(text)
+      dungeon = samples.parsed(text)
+      expect Placement.checked(dungeon, plan.placement.chests) is not none
+      expect model.can_finish(dungeon, plan.placement.rooms(dungeon))
+      if tests > dungeon.loose_keys().size + 3 { revised += 1 }
+    }
   }
 
   expect revised > 100  // The search had to back out of dead ends.
@@ -109,7 +120,7 @@ test "a start with no chest is noticed without rearranging the other keys" {
   expect placed(text) fails Impossible.chests_too_late
 }
 
-test "the search backs out of closets that would use up the only chest" {
+test "the search passes over closets that would use up the only chest" {
   var text =
     "start hall\ngoal exit\ndoor hall store red\ndoor store exit blue\nchest hall\nchest store\n"
   for closet in 0..20 {
@@ -118,7 +129,13 @@ test "the search backs out of closets that would use up the only chest" {
 
   (plan, tests) = placed(text)
   expect plan.placement.chests[0] == ChestId(0) and plan.out_of_reach.is_empty()
-  expect tests == 22 + 3 + 20  // Each closet wastes one.
+  expect tests == 22 + 3
+}
+
+test "the search backs out of a wrong guess" {
+  (plan, tests) = placed("{samples.corridor(1)}chest r0\n{decoy}")
+  expect plan.placement.chests[0] == ChestId(0)
+  expect tests == 1 + 3 + 1  // It opens the goal with one key, after trying the vault with another.
 }
 
 test "a wrong answer from the C tester stops the program" {

@@ -93,7 +93,10 @@ pub fn branching_text(seed: u32, rooms: Size, tangle: F64) -> Text {
   chance_of_hall = rng.float()
   for room in 1..rooms {
     from = if rng.chance(chance_of_hall) { 0 } else { rng.between(max(room - 3, 0), room - 1) }
-    if rng.chance(tangle) { lines.push("door r{rng.below(room)} r{room} x{room}\nchest r{goal}") }
+    if rng.chance(tangle) {
+      lines.push("door r{rng.below(room)} r{room} x{room}\nchest r{goal}")
+    }
+
     if rng.chance(tangle) and rng.choice(keys) is some(key) {
       lines.push("door r{from} r{room} {key}")
       continue
