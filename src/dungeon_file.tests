@@ -55,3 +55,12 @@ test "a damaged file is read or refused, without a panic" (position: u8, new_byt
   if new_byte is some(byte) { bytes[at] = byte } else { bytes.truncate(at) }
   _ = mistake_in(bytes.utf8_lossy())
 }
+
+test "a no-break space doesn't turn a lock into part of a room's name" {
+  expect parse("{small}door a c\u{a0}blue") == parse("{small}door a c blue")
+}
+
+test "a key is the same however its accent was typed, or with an invisible mark in its name" {
+  expect parse("{small}door a c caf\u{e9}\ndoor a b cafe\u{301}").keys.size == 2
+  expect parse("{small}door a c r\u{200b}ed").keys.size == 1
+}
