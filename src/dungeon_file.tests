@@ -1,3 +1,6 @@
+import random
+import ./samples
+
 const small = "start a\ngoal c\ndoor a b\ndoor b c red\n"
 
 fn chest_rooms(dungeon: Dungeon) -> Text {
@@ -63,4 +66,42 @@ test "a no-break space doesn't turn a lock into part of a room's name" {
 test "a key is the same however its accent was typed, or with an invisible mark in its name" {
   expect parse("{small}door a c caf\u{e9}\ndoor a b cafe\u{301}").keys.size == 2
   expect parse("{small}door a c r\u{200b}ed").keys.size == 1
+}
+
+// The same text with other spaces between its words, and other ways to type each name.
+fn retyped(text: Str, edit rng: random.Rng) -> Text {
+  spaces = [" ", "\t", "\u{a0}", "\u{2003}", "\u{202f}", "\u{3000}", " \u{200b} "]
+  marks = ["", "", "\u{ad}", "\u{200b}", "\u{200d}", "\u{2060}", "\u{feff}"]
+  var typed = ""
+  for char in text.chars {
+    typed.add(marks[rng.below(marks.size)])
+    match char {
+      ' ' => typed.add(spaces[rng.below(spaces.size)])
+      'é' if rng.chance(0.5) => typed.add("e\u{301}")
+      else => typed.push_char(char)
+    }
+  }
+
+  typed
+}
+
+test "files that look the same describe the same dungeon" (seed: u32) {
+  text = samples.small_text(seed).replace(" r", " pré").replace(" k", " clé")
+  var rng = random.stream(seed, 1)
+  (plain, other) = (parse(text), parse(retyped(text, edit rng)))
+  expect other.doors.drawn == plain.doors.drawn and other.chests == plain.chests
+  expect (other.start, other.goal) == (plain.start, plain.goal)
+  expect other.keys.map(key => key.pin) == plain.keys.map(key => key.pin)
+}
+
+test "names that look different stay apart, and are shown as they were first typed" {
+  names: List<Text> = [
+    "Red",
+    "r\u{e9}d",
+    "re\u{300}d",
+    "\u{1f5dd}\u{fe0f}",
+    "\u{647}\u{200c}\u{627}",
+  ]
+  dungeon = parse(small + names.map(name => "door c {name} {name}\n").join(""))
+  expect dungeon.rooms[3..] == names and dungeon.keys[1..].map(key => key.name) == names
 }
