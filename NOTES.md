@@ -22,3 +22,4 @@
 - If only the old method runs out of tests, the output says so, and the new result is printed.
 - The same file, options and seed always give the same output.
 - Names are case-sensitive, and can't hold control characters. A door can't join a room to itself.
+- Any kind of space separates words. Names are the same if they differ only in how an accent was typed, or in invisible marks, and are shown as the first door to name them has them.

@@ -1,5 +1,6 @@
 // Reads the text in which a student describes a dungeon. README.md gives the format.
 import graph
+import unicode
 import ./dungeon { ChestId, Door, DoorKey, Dungeon, KeyId, RoomId, pins_are_apart }
 
 pub data Mistake { line: Int? = none, message: Text }
@@ -22,15 +23,29 @@ type Line { number: Int, keyword: Keyword, names: List<Str> }
 
 fn Line.mistake(self, message: Str) -> Mistake { Mistake { line: @number, message } }
 
+// Words that look the same have the same spelling, however their accents were typed, and whatever
+// invisible marks they hold.
+type Spelling = distinct Text
+
+fn spelling(word: Str) -> Spelling {
+  var visible = ""
+  for char in word.chars {
+    if not unicode.is_default_ignorable(char) { visible.push_char(char) }
+  }
+
+  Spelling(unicode.nfc(visible))
+}
+
 // Returns none for a line that's blank or only a comment.
 fn parse_line(number: Int, text: Str) -> Line? {
-  words = text.cut('#').0.words().list()
-  first = try words.first()
-  if words.any(word => word.chars.any(char => char.is_unsafe_to_print())) {
+  code = text.cut('#').0
+  if code.words().any(word => word.chars.any(char => char.is_unsafe_to_print())) {
     fail Mistake { line: number, message: "it has a control character" }
   }
 
-  keyword = Keyword.from_name(first) else fail Mistake {
+  words = unicode.words(code).filter(word => spelling(word) != "")
+  first = try words.first()
+  keyword = Keyword.from_name(Str(spelling(first))) else fail Mistake {
     line: number,
     message: "expected door, start, goal, chest or pin, not {first}",
   }
@@ -43,30 +58,41 @@ fn parse_line(number: Int, text: Str) -> Line? {
   line
 }
 
-// The rooms and keys, numbered in the order that the doors first name them.
-type Names { rooms: Map<Text, RoomId> = Map(), keys: Map<Text, KeyId> = Map() }
+// The rooms and keys, numbered in the order that the doors first name them, and as typed there.
+type Names {
+  rooms: List<Text> = [],
+  keys: List<Text> = [],
+  room_ids: Map<Spelling, RoomId> = Map(),
+  key_ids: Map<Spelling, KeyId> = Map(),
+}
 
 fn Names.add_door(edit self, line: Line) -> Door {
-  if line.names[0] == line.names[1] { fail line.mistake("a door joins two different rooms") }
   from = @add_room(line.names[0])
   to = @add_room(line.names[1])
+  if from == to { fail line.mistake("a door joins two different rooms") }
   Door { from, to, key: line.names.get(2).map(name => @add_key(name)) }
 }
 
 fn Names.add_room(edit self, name: Str) -> RoomId {
-  @rooms.get_or_insert(name, RoomId(@rooms.size))
+  id = @room_ids.get_or_insert(spelling(name), RoomId(@rooms.size))
+  if Int(id) == @rooms.size { @rooms.push(name) }
+  id
 }
 
-fn Names.add_key(edit self, name: Str) -> KeyId { @keys.get_or_insert(name, KeyId(@keys.size)) }
+fn Names.add_key(edit self, name: Str) -> KeyId {
+  id = @key_ids.get_or_insert(spelling(name), KeyId(@keys.size))
+  if Int(id) == @keys.size { @keys.push(name) }
+  id
+}
 
 fn Names.room(self, line: Line, position: Size) -> RoomId {
   name = line.names[position]
-  @rooms.get(name) else fail line.mistake("no door leads to a room named {name}")
+  @room_ids.get(spelling(name)) else fail line.mistake("no door leads to a room named {name}")
 }
 
 fn Names.key(self, line: Line, position: Size) -> KeyId {
   name = line.names[position]
-  @keys.get(name) else fail line.mistake("no door needs a key named {name}")
+  @key_ids.get(spelling(name)) else fail line.mistake("no door needs a key named {name}")
 }
 
 fn lines_with(lines: [Line], keyword: Keyword) -> List<Line> {
@@ -94,8 +120,9 @@ fn check_connected(dungeon: Dungeon, door_lines: [Line]) {
 }
 
 pub fn parse(text: Str) -> Dungeon {
+  with_line_feeds = text.replace("\r\n", "\n").replace("\r", "\n")
   var lines = List<Line>()
-  for index, line_text in text.trim_prefix("\u{feff}").lines() {
+  for index, line_text in with_line_feeds.lines() {
     if parse_line(index + 1, line_text) is some(line) { lines.push(line) }
   }
 
@@ -106,10 +133,12 @@ pub fn parse(text: Str) -> Dungeon {
   goal = only_room(lines, :goal, names)
 
   var chests = lines_with(lines, :chest).map(line => names.room(line, 0))
-  if chests.is_empty() { chests = names.rooms.values().filter(room => room != goal) }
+  if chests.is_empty() {
+    chests = names.room_ids.values().filter(room => room != goal)
+  }
 
   // A pinned key brings a chest of its own, so it takes none from the loose keys.
-  var keys = names.keys.keys().map(name => DoorKey { name })
+  var keys = names.keys.map(name => DoorKey { name })
   for line in lines_with(lines, :pin) {
     edit key = keys[Int(names.key(line, 0))]
     if key.pin is not none { fail line.mistake("the {key.name} key is already pinned") }
@@ -117,7 +146,7 @@ pub fn parse(text: Str) -> Dungeon {
     chests.push(names.room(line, 1))
   }
 
-  dungeon = Dungeon(names.rooms.keys(), keys, chests, drawn, start, goal)
+  dungeon = Dungeon(names.rooms, keys, chests, drawn, start, goal)
   check_connected(dungeon, door_lines)
   dungeon
 }

@@ -37,6 +37,12 @@ test "comments, blank lines, tabs and a Windows editor's marks are ignored" {
   expect parse(text) == parse(small)
 }
 
+test "any line ending ends a comment, and counts as one line" {
+  ending = each("\n", "\r\n", "\r")
+  expect parse("{small}# a shortcut{ending}door a c") == parse("{small}door a c")
+  expect mistake_in("# a castle{ending}start") == "line 2: expected start ROOM"
+}
+
 test "each mistake is explained" {
   expect mistake_in("") == "the dungeon has no start line"
   expect mistake_in("start a\ndoor a b") == "the dungeon has no goal line"
@@ -45,11 +51,13 @@ test "each mistake is explained" {
   expect mistake_in("{small}door a") == "line 5: expected door ROOM ROOM [KEY]"
   expect mistake_in("{small}chest a b") == "line 5: expected chest ROOM"
   expect mistake_in("{small}door a a") == "line 5: a door joins two different rooms"
+  expect mistake_in("{small}door a a\u{200b}") == "line 5: a door joins two different rooms"
   expect mistake_in("{small}chest z") == "line 5: no door leads to a room named z"
   expect mistake_in("{small}pin blue a") == "line 5: no door needs a key named blue"
   expect mistake_in("{small}pin red a\npin red b") == "line 6: the red key is already pinned"
   expect mistake_in("{small}door x y") == "line 5: no doors lead from the start to x"
   expect mistake_in("{small}door a \x1b[2J") == "line 5: it has a control character"
+  expect mistake_in("{small}door a c\u{2028}goal") == "line 5: it has a control character"
 }
 
 test "a damaged file is read or refused, without a panic" (position: u8, new_byte: u8?) {
