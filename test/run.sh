@@ -28,3 +28,11 @@ awk 'BEGIN {
 }' > branching
 "$PROGRAM" branching --target 300 > out
 sed -n '/^== New/,$p' out | grep -q '^Backtracking: 300 of .* on target$'
+
+# Every chest is in the hall, so no exchange can change anything.
+awk 'BEGIN {
+  print "start hall\ngoal r1"
+  for (room = 1; room <= 2000; room++) print "door hall r" room, "k" room "\nchest hall"
+}' > hoard
+timeout 30 "$PROGRAM" hoard --target 5 > out
+expect_text 'Tests: 2003 (2003 to place, 0 to exchange)'
