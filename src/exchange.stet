@@ -24,6 +24,11 @@ pub fn approach(
   claim result.out_of_reach.size <= first.out_of_reach.size
   claim tester.tests == old tester.tests + OldDungeon.test.calls.size
 
+  // Each draw uses a test before the next is made, so the limit on tests also limits the work.
+  claim before draw_exchanges(_, _, _, _, _) {
+    draw_exchanges.calls.size <= OldDungeon.test.calls.size
+  }
+
   keys = dungeon.loose_keys()
   chests = dungeon.free_chests()
   patience = draws_per_exchange * keys.size * chests.size
