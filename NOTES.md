@@ -17,7 +17,7 @@
 - If two rooms are equally near, the player takes the way whose door comes first in the file.
 - No exchange puts more keys out of reach, even if that would come closer to the target.
 - The walkthrough ends on entering the goal, but a key in or beyond the goal's room still counts as in reach.
-- Exchanging stops when the target is met with every key in reach, when the tests run out, or after a long run with no gain. A missed target isn't an error.
+- Exchanging stops when the target is met with every key in reach, when the tests run out, or after a long run with no gain. It isn't tried if the chests are all in one room. A missed target isn't an error.
 - If the old placement is closer than the new search got, the search carries on from it with any tests that are left, and the output says so. The old method's tests aren't added to the new one's.
 - If only the old method runs out of tests, the output says so, and the new result is printed.
 - The same file, options and seed always give the same output.

@@ -17,24 +17,24 @@ That prints the following, shortened here.
     Backtracking: 4 of 12 steps, 4 under the target of 8
     ...
     == New method: place backward, then exchange ==
-    Tests: 29 (7 to place, 22 to exchange)
+    Tests: 13 (7 to place, 6 to exchange)
     Backtracking: 8 of 18 steps, on target
 
     Keys:
       gold    in vestry
       brass   in kitchen
-      bone    in tower
+      bone    in gallery
       iron    in jail     (pinned)
-      silver  in hall
+      silver  in crypt
 
     Walkthrough:
            start in gate
        1.  go to yard
-       2.  go to hall, take the silver key
-       3.  go to kitchen, take the brass key
-       4.  unlock the brass door, go to cellar
-       5.  go to jail, take the iron key
-       6.  back to cellar
+       2.  go to hall
+       3.  go to gallery, take the bone key
+       4.  back to hall
+       5.  go to kitchen, take the brass key
+       6.  unlock the brass door, go to cellar
     ...
 
 **Backtracking** is the number of steps into a room that the player has already been in, which are the "back to" lines. The player always heads for the nearest key that they lack, or for the goal if that's nearer. A **test** is one run of the C tester.

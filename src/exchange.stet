@@ -31,13 +31,13 @@ pub fn approach(
 
   keys = dungeon.loose_keys()
   chests = dungeon.free_chests()
+  if chests.all(chest => dungeon.chests[chest] == dungeon.chests[chests[0]]) { return first }
+
   patience = draws_per_exchange * keys.size * chests.size
   var rng = random.new(seed), current = first, best = first, draws_since_gain = 0
   while flaws(best, target) > (0, 0) and draws_since_gain < patience {
     draws_since_gain += 1
     placement = draw_exchanges(dungeon, current.placement, keys, chests, edit rng)
-    if placement.rooms(dungeon) == current.placement.rooms(dungeon) { continue }
-
     tested = tester.try_placement(dungeon, placement) catch OutOfTests(_) { break }
     candidate = tested else continue
     if candidate.out_of_reach.size > current.out_of_reach.size { continue }
@@ -53,8 +53,8 @@ pub fn approach(
   best
 }
 
-// Moves a loose key to a random chest, in exchange for what's there. It sometimes does that several
-// times, since keys that depend on each other may only be able to move together.
+// Moves a loose key to a random chest in another room, in exchange for what's there. It sometimes
+// does that several times, since keys that depend on each other may only be able to move together.
 fn draw_exchanges(
   dungeon: Dungeon,
   from: Placement,
@@ -70,8 +70,9 @@ fn draw_exchanges(
   var placement = from
   loop {
     key = keys[rng.below(keys.size)]
-    chest = chests[rng.below(chests.size)]
-    placement = placement.exchanged(dungeon, placement.chests[Int(key)], chest)
+    own = placement.chests[Int(key)]
+    elsewhere = chests.filter(chest => dungeon.chests[chest] != dungeon.chests[own])
+    placement = placement.exchanged(dungeon, own, elsewhere[rng.below(elsewhere.size)])
     if not rng.chance(chance_of_another_exchange) { return placement }
   }
 }
