@@ -11,7 +11,7 @@ import ./old_module { OldDungeon, Verdict }
 import ./placement { Placement }
 import ./plan { Plan }
 import ./reach { can_finish, confines, is_in, is_reach, is_within, none_left_out, opens_from }
-import ./tester { Tester, has_been_right, is_right }
+import ./tester { OutOfTests, Tester, has_been_right, is_right }
 
 part proofs/backward, proofs/refusal
 
@@ -34,6 +34,7 @@ pub spec fn finishes(placement: Placement, dungeon: Dungeon) -> Bool {
 pub fn place(dungeon: Dungeon, edit tester: Tester) -> Plan {
   claim if succeeds { result.is_sound(dungeon) }
   claim tester.tests == old tester.tests + OldDungeon.test.calls.size
+  claim if fails OutOfTests(_) { tester.tests == old tester.max_tests }
   claim if fails Impossible and has_been_right(dungeon) { is_impossible(dungeon) }
 
   search(dungeon, edit tester) else panic("the C tester gave a wrong answer")
@@ -44,6 +45,7 @@ fn search(dungeon: Dungeon, edit tester: Tester) -> Plan? {
   claim if succeeds and result is some(plan) { plan.is_sound(dungeon) }
   claim if succeeds and has_been_right(dungeon) { result is not none }
   claim tester.tests == old tester.tests + OldDungeon.test.calls.size
+  claim if fails OutOfTests(_) { tester.tests == old tester.max_tests }
   claim if fails Impossible and has_been_right(dungeon) { is_impossible(dungeon) }
 
   keys = keys_from_goal(dungeon)
@@ -77,6 +79,7 @@ fn find_order(dungeon: Dungeon, keys: [KeyId], chests: [ChestId], edit tester: T
   proved require are_loose_keys(keys, dungeon) and are_free_chests(chests, dungeon)
   claim if fails Impossible and has_been_right(dungeon) { is_impossible(dungeon) }
   claim tester.tests == old tester.tests + OldDungeon.test.calls.size
+  claim if fails OutOfTests(_) { tester.tests == old tester.max_tests }
   claim if succeeds { result.has_only(keys) }
   claim if succeeds and has_been_right(dungeon) { result.opens_goal(dungeon, chests) }
 

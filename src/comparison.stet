@@ -61,6 +61,9 @@ pub fn compare(dungeon: Dungeon, target: Target, seed: u32, max_tests: TestLimit
     any OldDungeon.shuffle returned deal { deal.tests == result.shuffled.tests }
   }
 
+  // It doesn't give up while there are tests left.
+  claim if fails OutOfTests(_) { OldDungeon.test.calls.size == max_tests }
+
   // Keys that the backward search has placed are never thrown away.
   claim if fails { backward.place failed _ }
 

@@ -8,7 +8,11 @@ import ./reach { can_finish, is_in, is_reach }
 pub type TestLimit = Int where it >= 1, "has to be 1 or more"
 pub data OutOfTests {}
 
-pub type Tester { loaded: OldDungeon, max_tests: TestLimit, pub readonly tests: Int = 0 }
+pub type Tester {
+  loaded: OldDungeon,
+  pub readonly max_tests: TestLimit,
+  pub readonly tests: Int = 0,
+}
   claim 0 <= @tests <= @max_tests
 
 // **What some claims assume of the C code:** each test so far has said which rooms a player could
@@ -29,6 +33,7 @@ pub fn Tester.new(dungeon: Dungeon, max_tests: TestLimit) -> Tester {
 // A key whose room is none is left out of the dungeon.
 pub fn Tester.test(edit self, key_rooms: [RoomId?]) -> Verdict {
   claim @tests == old @tests + OldDungeon.test.calls.size
+  claim fails == (old @tests == @max_tests)
 
   if @tests == @max_tests { fail OutOfTests {} }
   @tests += 1
