@@ -1,9 +1,11 @@
 # Notes
 
 ## Open questions
-- **Where is the course's C module?** It wasn't among the given files, so legacy/ holds a stand-in, written from the spec's description. The new search needs the tester to say which rooms it reached, as well as yes or no. Does the real one?
+- **Where is the course's C module?** It wasn't among the given files, so legacy/ holds a stand-in, written from the spec's description. The new search needs the tester to say which rooms it reached, as well as yes or no. Does the real one, and does it carry on past the goal? Those answers aren't checked as the program runs, and a tester that stops at the goal makes it mark keys as out of reach that aren't. The tests would show that.
 - **How is backtracking measured?** The spec doesn't say. Here it's the number of steps in the walkthrough that enter a room the player has already been in. That player always heads for the nearest key or the goal, so a perfect player might backtrack less.
 - **May a key that the goal doesn't need be out of reach?** Here it may, since the old module accepts that, and the result has to be as close to the target as the old placement is. The new search avoids it, and the output marks such a key.
+- **Is running out of tests a good enough answer for some impossible dungeons?** To call a dungeon impossible, the search may have to try every set of its side rooms. A hall with one chest, two locks in a row to the goal, and 14 locked side rooms with a chest each gets exit 3 and not 1, and each further room doubles the tests that it needs. A cleverer search could refuse that one quickly, but none is quick on every dungeon.
+- **Should `#` inside a word begin a comment?** Here it does, so `door hall cell#1 red` is silently an unlocked door to `cell`. It could be part of the name, or a mistake.
 
 ## Rules that must always hold
 1. My walkthrough goes from the start to the goal through doors that I drew, and opens each door only after collecting its key.

@@ -41,7 +41,7 @@ That prints the following, shortened here.
 
 `--seed N` gives other placements. `--max-tests N` limits each method's tests, to 10,000 by default.
 
-It exits with 1 if no placement can finish the dungeon, with 2 for a mistake in the options or the file, and with 3 if both methods ran out of tests before finding any placement.
+It exits with 1 if it finds that no placement can finish the dungeon, and with 2 for a mistake in the options or the file, or output that can't be written. It exits with 3 if both methods ran out of tests before finding any placement. That dungeon may be impossible too, so look for too few chests before its locked doors.
 
 ## The dungeon file
 Lines may come in any order, a name is one word, and `#` begins a comment. See examples/castle.txt.
@@ -62,8 +62,8 @@ These are **proved,** whatever the C module answers:
 - The player always takes a shortest open route to a key that they lack, or to the goal, and gets stuck only if the placement can't be finished at all.
 - Placing keys backward and exchanging them leave each one in exactly one chest of its own, and never move a pinned key.
 - The new result is never further from the target than a successful old placement. That placement is the C shuffle's own, for your seed and limit.
-- The program says that it ran out of tests only if neither method found a placement.
-- The new method's counts add up to its calls of the C tester, are split where placing ended, and keep to the limit. The old method's count is the one that the C shuffle gave.
+- The program says that it ran out of tests only if the new method used them all, and neither method found a placement.
+- The new method's counts add up to its calls of the C tester, are split where placing ended, and keep to the limit. Each try at exchanging uses a test. The old method's count is the one that the C shuffle gave.
 - Given an answer from the tester, a key is listed as out of reach exactly if that answer leaves out its room. That the right answer is used, and the list is carried through to the output, is only tested.
 
 These are **proved if the C tester answers truly,** about the goal and about which rooms a player can reach:
@@ -79,6 +79,7 @@ These are **only tested:**
 - Reading the file, the exit codes, and which reason a refusal gives.
 - Wording the results. A test follows what's printed for hundreds of dungeons by the file's text alone, and checks each step, "unlock", "take" and mark. Others check the printed counts of tests.
 - Which of two equally short routes the player takes. A model has to take the same doors.
+- That placing needs few tests. If there are no loops, pins or keys for several doors, a dungeon that can be finished takes at most one for each key and three more. Others rarely take many more, but can use them all, and then the result is the old placement if there is one.
 - That exchanges get as close to the target as any placement with every key in reach, by trying every placement of small dungeons. The exchanges are random, so they can miss the closest one.
 
 The claims stand at the top of the functions that they're about, and `stet prove --list-claims` lists them. src/reach.stet defines "can be finished", `has_been_right` in src/tester.stet is what's assumed of the tester, and the longer arguments are in src/proofs/.
