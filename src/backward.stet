@@ -206,6 +206,7 @@ fn fill_backward(dungeon: Dungeon, chests: [ChestId], order: Order) -> Placement
   proof begins_part_filled(dungeon, chests, ahead)
   proof if order.opens_goal(dungeon, chests) { begins_filling(order, dungeon, chests, ahead) }
   for keys_held, key in reverse order.keys {
+    // No chest is given twice, and the pins stay, whatever the tester answered.
     invariant is_part_filled(dungeon, key_chests, passed + ahead)
     invariant if order.opens_goal(dungeon, chests) {
       order.is_filled_from(keys_held, dungeon, key_chests, ahead)
