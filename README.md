@@ -5,6 +5,8 @@ Places the keys in a dungeon so that the player backtracks about as much as you 
 - **The old method,** in C, reshuffles the keys until its tester says that the dungeon can be finished.
 - **The new method** uses the same tester to place the keys backward from the goal, and then exchanges them to approach your target.
 
+The C module in legacy/ is a stand-in for the course's own, written from the spec's description. Its tester also lists the rooms that it reached, and carries on past the goal. Any replacement has to do the same, and to pass the tests, by `stet test --thorough --scripts`.
+
 To build and run it, you need Stet and a C compiler. Keep the folder main.foreign beside the program.
 
     stet build
