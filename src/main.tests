@@ -21,6 +21,50 @@ test "a file that's missing or has a mistake exits with 2" with scenarios {
   })
 }
 
+test "a # in a name exits with 2, and prints no results" with scenarios {
+  (doors, line, word) = each(
+    ("door hall cell#1 red\ndoor hall cell#2 blue\ndoor hall out gold\n", 3, "cell#1"),
+    ("door hall out red#1\ndoor hall cell red#2\n", 3, "red#1"),
+    ("door hall cell\ndoor hall out gold# the way out\n", 4, "gold#"),
+  )
+
+  with_dungeon("start hall\ngoal out\n{doors}", () => {
+    rule = "a name can't hold #, and a comment needs a space before it"
+    expect run_command("dungeon --target {each(0..=2)}")
+      == failure(2, "line {line}: {word} has a # in it, but {rule}")
+  })
+}
+
+test "a # where a word could begin is a comment" with scenarios {
+  dungeon = each(
+    "#cell#1 is the only cell\nstart hall #1\ngoal out\t# see map#2\n  ## doors\n"
+      + "door hall cell #red\ndoor hall out gold #\npin gold cell\n",
+    "\u{feff}# saved with a byte order mark\nstart hall\u{a0}# after a no-break space\n"
+      + "goal out \u{200b}# after an invisible mark\n"
+      + "door hall cell\ndoor hall out gold\npin gold cell\n",
+  )
+
+  plan = """
+    Backtracking: 1 of 3 steps, on target
+
+    Keys:
+      gold  in cell  (pinned)
+
+    Walkthrough:
+          start in hall
+      1.  go to cell, take the gold key
+      2.  back to hall
+      3.  unlock the gold door, go to out
+    """
+
+  with_dungeon(dungeon, () => {
+    stdout = "== Old method: shuffle until solvable ==\nTests: 1\n{plan}\n\n"
+      + "== New method: place backward, then exchange ==\n"
+      + "Tests: 3 (3 to place, 0 to exchange)\n{plan}\n"
+    expect run_command("dungeon --target 1") == CommandResult { exit_code: 0, stdout }
+  })
+}
+
 test "a wrong option exits with 2" with scenarios {
   with_dungeon(samples.castle, () => {
     for options in ["", "-t -1", "-t 1 --max-tests 0", "-t 1 --seed 4294967296"] {
