@@ -12,6 +12,11 @@ fn mistake_in(text: Str) -> Text {
   "no mistake"
 }
 
+// The dungeon in a text, or else its mistake.
+fn reading(text: Str) -> (Dungeon?, Text) {
+  (some(parse(text)) catch _ { none }, mistake_in(text))
+}
+
 test "the doors name the rooms and the keys" {
   dungeon = parse("{small}door a c red")
   expect dungeon.rooms == ["a", "b", "c"] and dungeon.keys == [DoorKey { name: "red" }]
@@ -100,6 +105,24 @@ test "files that look the same describe the same dungeon" (seed: u32) {
   expect other.doors.drawn == plain.doors.drawn and other.chests == plain.chests
   expect (other.start, other.goal) == (plain.start, plain.goal)
   expect other.keys.map(key => key.pin) == plain.keys.map(key => key.pin)
+}
+
+test "a # anywhere in a file cuts no word short without a message" (seed: u32) {
+  text = samples.small_text(seed).replace(" r", " pré")
+  var rng = random.stream(seed, 1)
+  for (at, _) in unicode.char_indices(text) {
+    (before, after) = (text[..at], text[at..])
+    typed_before = retyped(before, edit rng)
+    added = retyped(["#", "##", "#1", "# a#b", "#é#"][rng.below(5)], edit rng)
+    if before.is_empty() or before.ends_with(" ") or before.ends_with("\n") {
+      next_lines = after.cut('\n').1 else panic("a sample's last line has no ending")
+      expect reading("{typed_before}{added}{after}") == reading("{typed_before}\n{next_lines}")
+    } else {
+      typed = typed_before + added + retyped(after, edit rng)
+      word = unicode.words(typed).first_where(word => word.has('#')) else panic("the # is missing")
+      expect mistake_in(typed).starts_with("line {before.count("\n") + 1}: {word} has a # in it")
+    }
+  }
 }
 
 test "names that look different stay apart, and are shown as they were first typed" {
