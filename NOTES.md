@@ -1,7 +1,7 @@
 # Notes
 
 ## Open questions
-- **Should `#` inside a word begin a comment?** Here it does, so `door hall cell#1 red` is silently an unlocked door to `cell`. It could be part of the name, or a mistake.
+None.
 
 ## Rules that must always hold
 1. My walkthrough goes from the start to the goal through doors that I drew, and opens each door only after collecting its key.
@@ -10,6 +10,7 @@
 4. The result is never further from my target than a successful old placement.
 5. The backtracking and the tests that I'm shown are the true counts.
 6. I'm told that my dungeon can't be finished only if no placement finishes it.
+7. A `#` never cuts a word short without my being told.
 
 ## Other rules
 - If two rooms are equally near, the player takes the way whose door comes first in the file.
@@ -22,4 +23,5 @@
 - An impossible dungeon gets exit 3, and not 1, if the tests run out before the search has ruled out every placement.
 - The same file, options and seed always give the same output.
 - Names are case-sensitive, and can't hold control characters. A door can't join a room to itself.
+- A mark that changes the direction of text counts as a control character, and not as an invisible mark, so it's refused even just before a comment.
 - Any kind of space separates words. Names are the same if they differ only in how an accent was typed, or in invisible marks, and are shown as the first door to name them has them.

@@ -46,7 +46,7 @@ That prints the following, shortened here.
 It exits with 1 if it finds that no placement can finish the dungeon, and with 2 for a mistake in the options or the file, or output that can't be written. It exits with 3 if both methods ran out of tests before finding any placement. That dungeon may be impossible too, so look for too few chests before its locked doors.
 
 ## The dungeon file
-Lines may come in any order, a name is one word, and `#` begins a comment. See examples/castle.txt.
+Lines may come in any order, and a name is one word. See examples/castle.txt.
 
 | Line | Meaning |
 |-|-|
@@ -55,6 +55,8 @@ Lines may come in any order, a name is one word, and `#` begins a comment. See e
 | `start ROOM`, `goal ROOM` | Where the player begins and ends. |
 | `chest ROOM` | A place for one key. Repeat it for more. With no such line, every room but the goal has one. |
 | `pin KEY ROOM` | Fixes a key in a room. It doesn't use up a chest. |
+
+A `#` begins a comment only at the start of a line or after any kind of space, and invisible marks count for nothing. The rest of that line is ignored, with any further `#`, so `door hall cell #red` is an unlocked door. A name can't hold `#`. One inside a word or at its end, as in `cell#1` or `gold#`, is a mistake, and the message gives the line's number and the word.
 
 ## What's proved, checked and tested
 The proofs begin with the dungeon as it was read, and end with the results that are handed over to be printed. They don't look inside the C code, or show that a run ends and never panics.
@@ -78,7 +80,7 @@ These are **checked on every run,** and the program stops if one fails:
 
 These are **only tested:**
 - The C module and the code that passes it the dungeon and the keys' rooms. The tester is compared with a model, and the shuffle's count with the lowest limit that it succeeds with.
-- Reading the file, the exit codes, and which reason a refusal gives.
+- Reading the file, the exit codes, and which reason a refusal gives. A test puts a `#` at every position of random files, and checks that it begins a comment or is refused, as the rule above says.
 - Wording the results. A test follows what's printed for hundreds of dungeons by the file's text alone, and checks each step, "unlock", "take" and mark. Others check the printed counts of tests.
 - Which of two equally short routes the player takes. A model has to take the same doors.
 - That placing needs few tests. If there are no loops, pins or keys for several doors, a dungeon that can be finished takes at most one for each key and three more. Others rarely take many more, but can use them all, and then the result is the old placement if there is one.

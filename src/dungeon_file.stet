@@ -36,9 +36,23 @@ fn spelling(word: Str) -> Spelling {
   Spelling(unicode.nfc(visible))
 }
 
+// A # begins a comment only where a word could begin. Nobody can tell whether gold#note is a name,
+// or a name and a comment, so that's a mistake.
+fn without_comment(number: Int, text: Str) -> Str {
+  (code, some(comment)) = text.cut('#') else return text
+  word_start = unicode.split_suffix_where(code, char => not char.is_space()).1
+  if spelling(word_start) != "" {
+    word_end = unicode.split_prefix_where(comment, char => not char.is_space()).0
+    rule = "a name can't hold #, and a comment needs a space before it"
+    fail Mistake { line: number, message: "{word_start}#{word_end} has a # in it, but {rule}" }
+  }
+
+  code
+}
+
 // Returns none for a line that's blank or only a comment.
 fn parse_line(number: Int, text: Str) -> Line? {
-  code = text.cut('#').0
+  code = without_comment(number, text)
   if code.words().any(word => word.chars.any(char => char.is_unsafe_to_print())) {
     fail Mistake { line: number, message: "it has a control character" }
   }

@@ -38,7 +38,7 @@ test "a pinned key gets a chest of its own" {
 }
 
 test "comments, blank lines, tabs and a Windows editor's marks are ignored" {
-  text = "\u{feff}start a # here\r\n\r\n# b\r\n goal\tc\r\ndoor a b\r\ndoor b c red#key"
+  text = "\u{feff}start a # here\r\n\r\n# b\r\n goal\tc\r\ndoor a b\r\ndoor b c red #key"
   expect parse(text) == parse(small)
 }
 
@@ -63,6 +63,9 @@ test "each mistake is explained" {
   expect mistake_in("{small}door x y") == "line 5: no doors lead from the start to x"
   expect mistake_in("{small}door a \x1b[2J") == "line 5: it has a control character"
   expect mistake_in("{small}door a c\u{2028}goal") == "line 5: it has a control character"
+  expect mistake_in("{small}door a c \u{200e}# x") == "line 5: it has a control character"
+  expect mistake_in("{small}door a c a#b")
+    == "line 5: a#b has a # in it, but a name can't hold #, and a comment needs a space before it"
 }
 
 test "a damaged file is read or refused, without a panic" (position: u8, new_byte: u8?) {
@@ -119,7 +122,8 @@ test "a # anywhere in a file cuts no word short without a message" (seed: u32) {
       expect reading("{typed_before}{added}{after}") == reading("{typed_before}\n{next_lines}")
     } else {
       typed = typed_before + added + retyped(after, edit rng)
-      word = unicode.words(typed).first_where(word => word.has('#')) else panic("the # is missing")
+      words = unicode.words(typed.trim_prefix("\u{feff}"))  // A byte order mark is in no word.
+      word = words.first_where(word => word.has('#')) else panic("the # is missing")
       expect mistake_in(typed).starts_with("line {before.count("\n") + 1}: {word} has a # in it")
     }
   }

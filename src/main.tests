@@ -35,6 +35,12 @@ test "a # in a name exits with 2, and prints no results" with scenarios {
   })
 }
 
+test "a word with a # can't send a control character to the terminal" with scenarios {
+  with_dungeon("start a#\x1b[2J", () => {
+    expect run_command("dungeon -t 0").stderr.starts_with("keys: line 1: a#\\x1b[2J has a # in it")
+  })
+}
+
 test "a # where a word could begin is a comment" with scenarios {
   dungeon = each(
     "#cell#1 is the only cell\nstart hall #1\ngoal out\t# see map#2\n  ## doors\n"
