@@ -43,7 +43,7 @@ That prints the following, shortened here.
 
 `--seed N` gives other placements. `--max-tests N` limits each method's tests, to 10,000 by default.
 
-It exits with 1 if it finds that no placement can finish the dungeon, and with 2 for a mistake in the options or the file, or output that can't be written. It exits with 3 if both methods ran out of tests before finding any placement. That dungeon may be impossible too, so look for too few chests before its locked doors.
+It exits with 1 if it finds that no placement can finish the dungeon, and with 2 for a mistake in the options or the file, or output that can't be written. It exits with 3 if both methods ran out of tests before finding any placement. That dungeon may be impossible too, so look for too few chests before its locked doors, and try a higher `--max-tests`.
 
 ## The dungeon file
 Lines may come in any order, and a name is one word. See examples/castle.txt.

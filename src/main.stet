@@ -21,6 +21,11 @@ data Options {
 
 Options is cli.Cli { file as "FILE", target as "-t --target STEPS" }
 
+// An impossible dungeon can use up the tests too, and then no higher limit gives a placement.
+const out_of_tests_advice =
+  "neither method found a placement within the limit on tests, and the dungeon may be impossible. "
+    + "Look for too few chests before the locked doors, and try a higher --max-tests"
+
 fn run(options: Options) {
   dungeon = dungeon_file.parse(io.read_text(options.file.path()))
   compared = comparison.compare(dungeon, options.target, options.seed, options.max_tests)
@@ -40,8 +45,7 @@ fn main() -> u8 {
       dungeon_file.Mistake(mistake) => report_error(2, "{mistake}")
       backward.Impossible(why) =>
         report_error(1, "no placement can finish this dungeon: {why.reason}")
-      OutOfTests(_) =>
-        report_error(3, "neither method found a placement, so try a higher --max-tests")
+      OutOfTests(_) => report_error(3, out_of_tests_advice)
     }
   }
 

@@ -14,6 +14,12 @@ fn failure(exit_code: u8, message: Str) -> CommandResult {
   CommandResult { exit_code, stderr: "keys: {message}\n" }
 }
 
+fn out_of_tests() -> CommandResult {
+  cause = "neither method found a placement within the limit on tests"
+  advice = "Look for too few chests before the locked doors, and try a higher --max-tests"
+  failure(3, "{cause}, and the dungeon may be impossible. {advice}")
+}
+
 test "a file that's missing or has a mistake exits with 2" with scenarios {
   with_dungeon("start", () => {
     expect run_command("dungeon -t 0") == failure(2, "line 1: expected start ROOM")
@@ -90,8 +96,7 @@ test "an impossible dungeon exits with 1" with scenarios {
 
 test "running out of tests exits with 3, unless only the old method did" with scenarios {
   with_dungeon(samples.corridor(20), () => {
-    expect run_command("dungeon -t 0 --max-tests 22")
-      == failure(3, "neither method found a placement, so try a higher --max-tests")
+    expect run_command("dungeon -t 0 --max-tests 22") == out_of_tests()
 
     outcome = run_command("dungeon -t 0 --max-tests 23")
     expect outcome.exit_code == 0 and outcome.stdout.starts_with("""
@@ -104,6 +109,26 @@ test "running out of tests exits with 3, unless only the old method did" with sc
       Backtracking: 0 of 20 steps, on target
       """)
   })
+}
+
+// It can't be finished, since only one chest comes before the second lock.
+const two_locks =
+  "start hall\ngoal out\ndoor hall mid red\ndoor mid out blue\nchest hall\nchest out\n"
+
+test "an impossible dungeon exits with 3 if the tests run out first" with scenarios {
+  with_dungeon(two_locks, () => {
+    expect run_command("dungeon --target 0 --max-tests 1") == out_of_tests()
+
+    reason = "too few of its chests come before the locked doors"
+    expect run_command("dungeon --target 0")
+      == failure(1, "no placement can finish this dungeon: {reason}")
+  })
+}
+
+test "side rooms that use up the default limit get the same advice" with scenarios {
+  var text = Text(two_locks)
+  for side in 0..14 { text.add("door hall side{side} k{side}\nchest side{side}\n") }
+  with_dungeon(text, () => { expect run_command("dungeon --target 0") == out_of_tests() })
 }
 
 test "a result that builds on the old placement says so" with scenarios {
