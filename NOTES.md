@@ -7,10 +7,11 @@ None.
 1. My walkthrough goes from the start to the goal through doors that I drew, and opens each door only after collecting its key.
 2. Each key appears exactly once, and no two keys share a chest.
 3. A key that I pinned never moves.
-4. The result is never further from my target than a successful old placement.
+4. The result is never further from my target than an old placement that lets the player visit every required room and then the goal.
 5. The backtracking and the tests that I'm shown are the true counts.
-6. I'm told that my dungeon can't be finished only if no placement finishes it.
+6. I'm told that my dungeon can't be finished only if no placement lets the player visit every required room and then the goal.
 7. A `#` never cuts a word short without my being told.
+8. My walkthrough enters every required room before it first enters the goal.
 
 ## Other rules
 - If two rooms are equally near, the player takes the way whose door comes first in the file.
@@ -20,6 +21,10 @@ None.
 - Exchanging stops when the target is met with every key in reach, when the tests run out, or after a long run with no gain. It isn't tried if the chests are all in one room. A missed target isn't an error.
 - If the old placement is closer than the new search got, the search carries on from it with any tests that are left, and the output says so. The old method's tests aren't added to the new one's.
 - If only the old method runs out of tests, the output says so, and the new result is printed.
+- Placing and exchanging keep every required room in reach before the goal, even if that misses the target.
+- An old placement that cuts off required rooms isn't shuffled again, and the search never carries on from it. The rooms are listed in the order that the doors first name them. If the new method has run out of tests too, the exit code is 3.
+- A refusal names one required room that's beyond the goal, or else one that pinned keys cut off: the first that the doors name. A `visit` line for a room beyond the goal is refused with `--visit-all` too.
+- If there are no keys, or all are pinned, required rooms don't change the counts of tests.
 - An impossible dungeon gets exit 3, and not 1, if the tests run out before the search has ruled out every placement.
 - The same file, options and seed always give the same output.
 - Names are case-sensitive, and can't hold control characters. A door can't join a room to itself.
