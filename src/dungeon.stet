@@ -11,6 +11,9 @@ pub type Dungeon {
   pub readonly doors: Doors,
   pub readonly start: RoomId,
   pub readonly goal: RoomId,
+  pub readonly visits: List<RoomId>,  // The rooms that `visit` lines name.
+  // The rooms to enter before the goal, in the order of `rooms`.
+  pub readonly required: List<RoomId>,
 }
   claim pins_are_apart(@keys, @chests.size)
 
@@ -30,10 +33,12 @@ pub fn Dungeon.new(
   drawn: [Door],
   start: RoomId,
   goal: RoomId,
+  take visits: List<RoomId>,
 ) -> Dungeon {
   proved require pins_are_apart(keys, chests.size)
 
-  Dungeon { doors: Doors(drawn, rooms.size), rooms, keys, chests, start, goal }
+  required = Set.of(visits).keys().sorted()
+  Dungeon { doors: Doors(drawn, rooms.size), rooms, keys, chests, start, goal, visits, required }
 }
 
 // A key opens every door that names it, and isn't used up. One that has no pin is called loose.

@@ -17,6 +17,7 @@ table Keyword | usage: Str             | fewest_names: Int | most_names: Int {
   goal        | "goal ROOM"            | 1                 | 1
   chest       | "chest ROOM"           | 1                 | 1
   pin         | "pin KEY ROOM"         | 2                 | 2
+  visit       | "visit ROOM"           | 1                 | 1
 }
 
 type Line { number: Int, keyword: Keyword, names: List<Str> }
@@ -61,7 +62,7 @@ fn parse_line(number: Int, text: Str) -> Line? {
   first = try words.first()
   keyword = Keyword.from_name(Str(spelling(first))) else fail Mistake {
     line: number,
-    message: "expected door, start, goal, chest or pin, not {first}",
+    message: "expected door, start, goal, chest, pin or visit, not {first}",
   }
 
   line = Line { number, keyword, names: copy words[1..] }
@@ -122,6 +123,15 @@ fn only_room(lines: [Line], keyword: Keyword, names: Names) -> RoomId {
   }
 }
 
+fn room_to_visit(line: Line, goal: RoomId, names: Names) -> RoomId {
+  room = names.room(line, 0)
+  if room == goal {
+    fail line.mistake("{line.names[0]} is the goal, so it can't be visited before the goal")
+  }
+
+  room
+}
+
 // A door that's cut off from the start usually has a misspelled room.
 fn check_connected(dungeon: Dungeon, door_lines: [Line]) {
   var joined = graph.UnionFind.new()
@@ -160,7 +170,8 @@ pub fn parse(text: Str) -> Dungeon {
     chests.push(names.room(line, 1))
   }
 
-  dungeon = Dungeon(names.rooms, keys, chests, drawn, start, goal)
+  visits = lines_with(lines, :visit).map(line => room_to_visit(line, goal, names))
+  dungeon = Dungeon(names.rooms, keys, chests, drawn, start, goal, visits)
   check_connected(dungeon, door_lines)
   dungeon
 }

@@ -37,6 +37,21 @@ test "a pinned key gets a chest of its own" {
   expect chest_rooms(dungeon) == "a b b" and dungeon.keys[0].pin == ChestId(2)
 }
 
+test "visit lines may come anywhere and be repeated" {
+  expect parse(small).required.is_empty()
+  expect parse("visit b\n{small}visit a\nvisit b\u{200b}").required == [RoomId(0), RoomId(1)]
+}
+
+test "a visit line names one room that isn't the goal" {
+  expect mistake_in("{small}visit") == "line 5: expected visit ROOM"
+  expect mistake_in("{small}visit a b") == "line 5: expected visit ROOM"
+  expect mistake_in("{small}visit red") == "line 5: no door leads to a room named red"
+
+  is_goal = "is the goal, so it can't be visited before the goal"
+  expect mistake_in("visit c\n{small}") == "line 1: c {is_goal}"
+  expect mistake_in("start a\ngoal a\ndoor a b\nvisit a") == "line 4: a {is_goal}"
+}
+
 test "comments, blank lines, tabs and a Windows editor's marks are ignored" {
   text = "\u{feff}start a # here\r\n\r\n# b\r\n goal\tc\r\ndoor a b\r\ndoor b c red #key"
   expect parse(text) == parse(small)
@@ -52,7 +67,8 @@ test "each mistake is explained" {
   expect mistake_in("") == "the dungeon has no start line"
   expect mistake_in("start a\ndoor a b") == "the dungeon has no goal line"
   expect mistake_in("{small}start b") == "line 5: line 1 already gives the start"
-  expect mistake_in("{small}wall a") == "line 5: expected door, start, goal, chest or pin, not wall"
+  expect mistake_in("{small}wall a")
+    == "line 5: expected door, start, goal, chest, pin or visit, not wall"
   expect mistake_in("{small}door a") == "line 5: expected door ROOM ROOM [KEY]"
   expect mistake_in("{small}chest a b") == "line 5: expected chest ROOM"
   expect mistake_in("{small}door a a") == "line 5: a door joins two different rooms"

@@ -72,7 +72,9 @@ fn key_table(dungeon: Dungeon, plan: Plan) -> Text {
 }
 
 fn walkthrough_table(dungeon: Dungeon, plan: Plan) -> Text {
+  // What's said on first entering each room.
   var finds = List.filled(dungeon.rooms.size, Text(""))
+  for room in dungeon.visits { finds[Int(room)] = " (required)" }
   for key, room in plan.placement.rooms(dungeon) {
     finds[Int(room)].add(", take the {dungeon.keys[key].name} key")
   }

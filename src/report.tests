@@ -59,6 +59,18 @@ test "each door that a key opens is unlocked once, from whichever side" {
     """)
 }
 
+test "a room that a visit line names is marked on its first entry, before its keys" {
+  drawing = "start a\ngoal z\ndoor a b\ndoor a z red\nchest b\nvisit a\nvisit b\nvisit b"
+  expect shown(drawing, 0).ends_with("""
+    Walkthrough:
+          start in a (required)
+      1.  go to b (required), take the red key
+      2.  back to a
+      3.  unlock the red door, go to z
+
+    """)
+}
+
 test "every key that's out of reach is marked, but not one beyond the goal" {
   drawing = """
     start a
