@@ -10,7 +10,10 @@ import ./key_choice
 import ./old_module { OldDungeon, Verdict }
 import ./placement { Placement }
 import ./plan { Plan }
-import ./reach { can_finish, confines, is_in, is_reach, is_within, none_left_out, opens_from }
+import ./reach {
+  can_finish, confines, has_ending, has_required, is_in, is_reach, is_shut, is_within,
+  none_left_out, opens_from,
+}
 import ./tester { OutOfTests, Tester, has_been_right, is_right }
 
 part proofs/backward, proofs/refusal
@@ -160,25 +163,34 @@ fn holding(dungeon: Dungeon, held: [KeyId]) -> List<RoomId?> {
   key_rooms
 }
 
+// The first required room that's outside a region.
+fn missed_room(dungeon: Dungeon, region: [Bool]) -> RoomId? {
+  claim (result is none) == has_required(region, dungeon)
+
+  dungeon.required.first_where(room => not region[Int(room)])
+}
+
 // The keys that would open new rooms. Those that only open shortcuts wait until the goal is open
 // and there are no others.
 fn next_keys(dungeon: Dungeon, keys: [KeyId], held: [KeyId], verdict: Verdict) -> List<KeyId> {
   claim every key in result { keys.has(key) }
   claim every key in keys {
-    if leads_out(key, verdict.reached, dungeon.doors.drawn) { result.has(key) }
+    if leads_out(key, verdict.reached, dungeon, dungeon.doors.drawn) { result.has(key) }
   }
 
   claim if keeps_in(verdict.reached, dungeon, held) {
     every key in result { not held.has(key) }
   }
 
+  is_goal_shut = missed_room(dungeon, verdict.reached) is not none
   var opens_rooms = List.filled(dungeon.keys.size, false)
   for done, door in dungeon.doors.drawn {
     invariant every key: KeyId {
       (opens_rooms.get(Int(key)) == true)
-        == leads_out(key, verdict.reached, dungeon.doors.drawn[..done])
+        == leads_out(key, verdict.reached, dungeon, dungeon.doors.drawn[..done])
     }
 
+    if is_goal_shut and door.touches(dungeon.goal) { continue }
     if door.key is some(key) and verdict.reached[Int(door.from)] != verdict.reached[Int(door.to)] {
       opens_rooms[Int(key)] = true
     }

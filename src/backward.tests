@@ -11,11 +11,14 @@ fn placed(text: Str) -> (Plan, Int) {
 }
 
 test "a dungeon is refused only if no placement finishes it" {
+  has_visits = each(false, true)
   var refused = 0, revised = 0
   for seed in 0..2000 {
-    dungeon = samples.small(u32(seed))
+    var text = samples.small_text(u32(seed))
+    if has_visits { text = samples.with_visits(text, u32(seed)) }
+    dungeon = samples.parsed(text)
     solutions = model.solutions(dungeon)
-    (plan, tests) = placed(samples.small_text(u32(seed))) catch Impossible(_) {
+    (plan, tests) = placed(text) catch Impossible(_) {
       expect solutions.is_empty()
       refused += 1
       continue
@@ -29,9 +32,11 @@ test "a dungeon is refused only if no placement finishes it" {
 }
 
 test "with up to nine keys and no chest to spare, it refuses just the dungeons that a model does" {
+  has_visits = each(false, true)
   var refused = 0, placed_with_many = 0
   for seed in 0..400 {
-    text = samples.scarce_text(u32(seed))
+    var text = samples.scarce_text(u32(seed))
+    if has_visits { text = samples.with_visits(text, u32(seed)) }
     dungeon = samples.parsed(text)
     if dungeon.free_chests().size > dungeon.loose_keys().size { continue }  // It has no loose keys.
     has_many = dungeon.loose_keys().size > 4
@@ -105,6 +110,12 @@ test "a key that isn't needed goes out of reach if there's nowhere else" {
   (plan, _) =
     placed("start a\ngoal z\ndoor a z red\ndoor a b blue\ndoor z c jade\nchest a\nchest c\nchest c")
   expect plan.out_of_reach == [KeyId(1), KeyId(2)]
+}
+
+test "the key to a required room comes before the goal, though the goal's is needed too" {
+  drawing = "start a\ngoal z\ndoor a z gold\ndoor a b red\nchest a\nchest z\nchest b\nvisit b"
+  (plan, tests) = placed(drawing)
+  expect plan.placement.chests == [ChestId(2), ChestId(0)] and tests == 2 + 3
 }
 
 test "each kind of impossible dungeon gets its reason" {

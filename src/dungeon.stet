@@ -83,6 +83,8 @@ pub data Door { from: RoomId, to: RoomId, key: KeyId? }
 
 pub fn Door.reversed(self) -> Door { Door { from: @to, to: @from, key: @key } }
 
+pub fn Door.touches(self, room: RoomId) -> Bool { @from == room or @to == room }
+
 // The doors that were drawn, with an index of those that lead out of each room.
 pub type Doors { pub readonly drawn: List<Door>, exits: List<List<Door>> }
   claim every room, exits in @exits {

@@ -1,6 +1,15 @@
 // Slow and obvious versions of the rules. They call none of the code that they check.
 import ./dungeon { ChestId, Door, Dungeon, RoomId }
 
+// The goal's room is shut until the player has been in every required room.
+fn is_shut(dungeon: Dungeon, visited: Set<RoomId>, door: Door) -> Bool {
+  [door.from, door.to].has(dungeon.goal) and not visited.has_all(Set.of(dungeon.required))
+}
+
+fn has_finished(dungeon: Dungeon, visited: Set<RoomId>) -> Bool {
+  visited.has_all(Set.of(dungeon.required + [dungeon.goal]))
+}
+
 pub fn reachable(dungeon: Dungeon, key_rooms: [RoomId?]) -> Set<RoomId> {
   var reached = Set.of([dungeon.start])
   for _ in dungeon.rooms {
@@ -9,6 +18,7 @@ pub fn reachable(dungeon: Dungeon, key_rooms: [RoomId?]) -> Set<RoomId> {
         continue
       }
 
+      if is_shut(dungeon, reached, door) { continue }
       if reached.has(door.from) or reached.has(door.to) { reached.extend([door.from, door.to]) }
     }
   }
@@ -17,7 +27,7 @@ pub fn reachable(dungeon: Dungeon, key_rooms: [RoomId?]) -> Set<RoomId> {
 }
 
 pub fn can_finish(dungeon: Dungeon, key_rooms: [RoomId]) -> Bool {
-  reachable(dungeon, key_rooms.map(room => some(room))).has(dungeon.goal)
+  has_finished(dungeon, reachable(dungeon, key_rooms.map(room => some(room))))
 }
 
 // Tries every way to give each key its own chest, and keeps those that can be finished.
@@ -54,7 +64,7 @@ pub fn has_solution(dungeon: Dungeon) -> Bool {
 
 fn can_be_completed(dungeon: Dungeon, key_rooms: [RoomId?], empty: [RoomId]) -> Bool {
   reached = reachable(dungeon, key_rooms)
-  if reached.has(dungeon.goal) { return true }
+  if has_finished(dungeon, reached) { return true }
   next = empty.find_where(room => reached.has(room)) else return false
   for key, room in key_rooms {
     if room is not none { continue }

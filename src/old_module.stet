@@ -1,10 +1,14 @@
 // The course's old C module, which is in legacy/. old_module.c answers the port.
-import ./dungeon { Dungeon }
+import ./dungeon { Door, Dungeon }
 
 // The module's number for no key, no room or no chest.
 pub const absent = -1
 
 pub data OldDoor { from: Int, to: Int, key: Int }
+
+pub fn OldDoor.of(door: Door) -> OldDoor {
+  OldDoor { from: Int(door.from), to: Int(door.to), key: door.key.map(key => Int(key)) else absent }
+}
 
 // `reached` says for each room whether a player could ever get there.
 pub data Verdict { can_finish: Bool, reached: List<Bool> }
@@ -28,19 +32,12 @@ pub port OldModule {
   OldDungeon.shuffle(edit self, chest_rooms: [Int], pins: [Int], seed: u32, max_tests: Int) -> Deal
 }
 
+// The module knows nothing of required rooms, so this leaves them out.
 pub fn load(dungeon: Dungeon) -> OldDungeon {
-  doors = dungeon.doors.drawn.map(door => {
-    OldDoor {
-      from: Int(door.from),
-      to: Int(door.to),
-      key: door.key.map(key => Int(key)) else absent,
-    }
-  })
-
   OldDungeon.open(
     dungeon.rooms.size,
     dungeon.keys.size,
-    doors,
+    dungeon.doors.drawn.map(door => OldDoor.of(door)),
     Int(dungeon.start),
     Int(dungeon.goal),
   )

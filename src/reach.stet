@@ -11,10 +11,25 @@ pub spec fn opens_from(region: [Bool], key_rooms: [RoomId?], door: Door) -> Bool
   }
 }
 
+pub spec fn has_required(region: [Bool], dungeon: Dungeon) -> Bool {
+  every room in dungeon.required { is_in(region, room) }
+}
+
+// **The goal's room is shut** to a player who can't get to every required room.
+pub spec fn is_shut(region: [Bool], dungeon: Dungeon, door: Door) -> Bool {
+  (door.from == dungeon.goal or door.to == dungeon.goal) and not has_required(region, dungeon)
+}
+
+pub spec fn has_ending(region: [Bool], dungeon: Dungeon) -> Bool {
+  has_required(region, dungeon) and is_in(region, dungeon.goal)
+}
+
 // The player starts in this region, and the keys that are in it open no way out.
 pub spec fn confines(region: [Bool], dungeon: Dungeon, key_rooms: [RoomId?]) -> Bool {
   is_in(region, dungeon.start) and every door in dungeon.doors.drawn {
-    if opens_from(region, key_rooms, door) { is_in(region, door.from) == is_in(region, door.to) }
+    if opens_from(region, key_rooms, door) and not is_shut(region, dungeon, door) {
+      is_in(region, door.from) == is_in(region, door.to)
+    }
   }
 }
 
@@ -37,10 +52,10 @@ pub spec fn none_left_out(key_rooms: [RoomId]) -> [RoomId?] {
   key_rooms.map(room => some(room))
 }
 
-// **A dungeon can be finished** if nothing shuts the player away from its goal. `walkthrough.play`
-// is proved to find a walkthrough exactly when this holds.
+// **A dungeon can be finished** if nothing shuts the player away from a required room or the goal.
+// `walkthrough.play` is proved to find a walkthrough exactly when this holds.
 pub spec fn can_finish(dungeon: Dungeon, key_rooms: [RoomId]) -> Bool {
   every region: List<Bool> {
-    if confines(region, dungeon, none_left_out(key_rooms)) { is_in(region, dungeon.goal) }
+    if confines(region, dungeon, none_left_out(key_rooms)) { has_ending(region, dungeon) }
   }
 }

@@ -132,8 +132,18 @@ pub fn winding_text(seed: u32, rooms: Size) -> Text {
   text
 }
 
+// Adds a visit line for up to three rooms. They may be the start, repeated or beyond the goal.
+pub fn with_visits(text: Str, seed: u32) -> Text {
+  var rng = random.stream(seed, 3), longer = Text(text)
+  dungeon = parsed(text)
+  rooms = dungeon.rooms.filter(room => room != dungeon.rooms[dungeon.goal])
+  for _ in 0..rng.between(1, 3) { longer.add("visit {rooms[rng.below(rooms.size)]}\n") }
+  longer
+}
+
 pub fn parsed(text: Str) -> Dungeon {
   dungeon_file.parse(text) catch _ { panic("a sample has a mistake") }
 }
 
 pub fn small(seed: u32) -> Dungeon { parsed(small_text(seed)) }
+pub fn small_with_visits(seed: u32) -> Dungeon { parsed(with_visits(small_text(seed), seed)) }

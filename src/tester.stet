@@ -1,33 +1,42 @@
 // The old module's tester, with a count of its tests and a limit on them.
 import ./dungeon { Dungeon, RoomId }
+import ./goal_lock
 import ./old_module { OldDungeon, Verdict }
 import ./placement { Placement }
 import ./plan { Plan }
-import ./reach { can_finish, is_in, is_reach }
+import ./reach { can_finish, has_ending, is_reach }
 
 pub type TestLimit = Int where it >= 1, "has to be 1 or more"
 pub data OutOfTests {}
 
 pub type Tester {
   loaded: OldDungeon,
+  room_count: Size,
+  added_key_rooms: List<Int>,
   pub readonly max_tests: TestLimit,
   pub readonly tests: Int = 0,
 }
   claim 0 <= @tests <= @max_tests
 
 // **What some claims assume of the C code:** each test so far has said which rooms a player could
-// get to, and whether the goal is among them. tester.tests compares that with a model.
+// get to, and whether the required rooms and the goal are among them. That takes in goal_lock.stet.
+// tester.tests compares it with a model.
 pub spec fn has_been_right(dungeon: Dungeon) -> Bool {
   every Tester.test(_, key_rooms) returned verdict { is_right(verdict, dungeon, key_rooms) }
 }
 
 pub spec fn is_right(verdict: Verdict, dungeon: Dungeon, key_rooms: [RoomId?]) -> Bool {
   is_reach(verdict.reached, dungeon, key_rooms)
-    and verdict.can_finish == is_in(verdict.reached, dungeon.goal)
+    and verdict.can_finish == has_ending(verdict.reached, dungeon)
 }
 
 pub fn Tester.new(dungeon: Dungeon, max_tests: TestLimit) -> Tester {
-  Tester { loaded: old_module.load(dungeon), max_tests }
+  Tester {
+    loaded: goal_lock.load(dungeon),
+    room_count: dungeon.rooms.size,
+    added_key_rooms: goal_lock.key_rooms(dungeon),
+    max_tests,
+  }
 }
 
 // A key whose room is none is left out of the dungeon.
@@ -37,7 +46,10 @@ pub fn Tester.test(edit self, key_rooms: [RoomId?]) -> Verdict {
 
   if @tests == @max_tests { fail OutOfTests {} }
   @tests += 1
-  @loaded.test(key_rooms.map(room => room.map(id => Int(id)) else old_module.absent))
+  numbers = key_rooms.map(room => room.map(id => Int(id)) else old_module.absent)
+  var verdict = @loaded.test(numbers + @added_key_rooms)
+  verdict.reached.truncate(@room_count)
+  verdict
 }
 
 // Uses one test, and returns none if the placement can't be finished.

@@ -12,6 +12,19 @@ test "a key behind its own door doesn't open it" {
   expect tester.tests == 3
 }
 
+test "the goal is shut until the required rooms are in reach, and then the test goes on past it" {
+  drawing = "start a\ngoal z\ndoor a z\ndoor a b red\ndoor z c\nvisit b"
+  var tester = Tester(samples.parsed(drawing), 9)
+  expect tester.test([RoomId(0)]) == Verdict { can_finish: true, reached: [true, true, true, true] }
+  expect tester.test([RoomId(each(1, 3))])
+    == Verdict { can_finish: false, reached: [true, false, false, false] }
+}
+
+test "starting in the goal doesn't finish a dungeon that has a required room" {
+  var tester = Tester(samples.parsed("start a\ngoal a\ndoor a b\nvisit b"), 9)
+  expect tester.test([]) == Verdict { can_finish: false, reached: [true, false] }
+}
+
 test "the tester stops at its limit" {
   var tester = Tester(samples.parsed(samples.corridor(1)), 1)
   _ = tester.test([none])
@@ -20,7 +33,12 @@ test "the tester stops at its limit" {
 }
 
 test "the C tester agrees with a model, test after test" (seed: u32) {
-  dungeon = samples.small(seed)
+  dungeon = each(
+    samples.small(seed),
+    samples.small_with_visits(seed),
+    samples.parsed(samples.with_visits(samples.tangled_text(seed), seed)),
+  )
+
   var tester = Tester(dungeon, 9), rng = random.stream(seed, 1)
   for _ in 0..9 {
     key_rooms: List<RoomId?> = dungeon.keys.map(_ => {
@@ -29,7 +47,7 @@ test "the C tester agrees with a model, test after test" (seed: u32) {
 
     reached = model.reachable(dungeon, key_rooms)
     expect tester.test(key_rooms) == Verdict {
-      can_finish: reached.has(dungeon.goal),
+      can_finish: reached.has(dungeon.goal) and dungeon.required.all(room => reached.has(room)),
       reached: List.filled_by(dungeon.rooms.size, room => reached.has(RoomId(room))),
     }
   }

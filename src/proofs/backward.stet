@@ -56,7 +56,8 @@ spec fn has_key(region: [Bool], dungeon: Dungeon, held: [KeyId], key: KeyId) -> 
 
 spec fn keeps_in(region: [Bool], dungeon: Dungeon, held: [KeyId]) -> Bool {
   is_in(region, dungeon.start) and every door in dungeon.doors.drawn {
-    if (if door.key is some(key) { has_key(region, dungeon, held, key) }) {
+    if not is_shut(region, dungeon, door)
+        and (if door.key is some(key) { has_key(region, dungeon, held, key) }) {
       is_in(region, door.from) == is_in(region, door.to)
     }
   }
@@ -69,9 +70,11 @@ spec fn is_reach_with(region: [Bool], dungeon: Dungeon, held: [KeyId]) -> Bool {
   }
 }
 
-spec fn leads_out(key: KeyId, region: [Bool], doors: [Door]) -> Bool {
+spec fn leads_out(key: KeyId, region: [Bool], dungeon: Dungeon, doors: [Door]) -> Bool {
   any door in doors {
-    door.key == key and is_in(region, door.from) != is_in(region, door.to)
+    door.key == key
+      and is_in(region, door.from) != is_in(region, door.to)
+      and not is_shut(region, dungeon, door)
   }
 }
 
@@ -105,7 +108,7 @@ spec fn Order.is_true(self, dungeon: Dungeon, chests: [ChestId]) -> Bool {
 spec fn Order.opens_goal(self, dungeon: Dungeon, chests: [ChestId]) -> Bool {
   @is_true(dungeon, chests)
     and @stages.size == @keys.size + 1
-    and is_in(@stages[@keys.size].reached, dungeon.goal)
+    and has_ending(@stages[@keys.size].reached, dungeon)
 }
 
 spec fn Order.is_growing(self) -> Bool {
@@ -220,7 +223,7 @@ proof fn is_finishable(
   claim can_finish(dungeon, key_rooms)
 
   prove every region: List<Bool> {
-    if confines(region, dungeon, none_left_out(key_rooms)) { is_in(region, dungeon.goal) }
+    if confines(region, dungeon, none_left_out(key_rooms)) { has_ending(region, dungeon) }
   } by {
     reaches_stage(order, dungeon, chests, placement, region, order.keys.size)
   }

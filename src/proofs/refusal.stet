@@ -37,7 +37,7 @@ proof fn has_too_few_chests(dungeon: Dungeon, keys: [KeyId], chests: [ChestId]) 
 // that opens a way out.
 proof fn has_a_way_out(dungeon: Dungeon, placement: Placement, held: [KeyId], region: List<Bool>) {
   require finishes(placement, dungeon), region.size <= Size.max_items()
-  require keeps_in(region, dungeon, held), not is_in(region, dungeon.goal)
+  require keeps_in(region, dungeon, held), not has_ending(region, dungeon)
   claim any key: KeyId { is_way_out(key, dungeon, placement, held, region) }
 }
 
@@ -51,7 +51,7 @@ spec fn is_way_out(
   dungeon.is_loose(key)
     and not held.has(key)
     and puts_inside(placement, key, dungeon, region)
-    and leads_out(key, region, dungeon.doors.drawn)
+    and leads_out(key, region, dungeon, dungeon.doors.drawn)
 }
 
 spec fn puts_inside(placement: Placement, key: KeyId, dungeon: Dungeon, region: [Bool]) -> Bool {
@@ -60,7 +60,7 @@ spec fn puts_inside(placement: Placement, key: KeyId, dungeon: Dungeon, region: 
 
 proof fn is_blocked(dungeon: Dungeon, keys: [KeyId], region: List<Bool>) {
   require are_loose_keys(keys, dungeon), region.size <= Size.max_items()
-  require keeps_in(region, dungeon, keys), not is_in(region, dungeon.goal)
+  require keeps_in(region, dungeon, keys), not has_ending(region, dungeon)
   claim is_impossible(dungeon)
 }
 
@@ -73,7 +73,7 @@ spec fn has_hope(dungeon: Dungeon, held: [KeyId]) -> Bool {
 
 spec fn are_enough(dungeon: Dungeon, held: [KeyId]) -> Bool {
   every region: List<Bool> {
-    if keeps_in(region, dungeon, held) { is_in(region, dungeon.goal) }
+    if keeps_in(region, dungeon, held) { has_ending(region, dungeon) }
   }
 }
 
@@ -129,18 +129,18 @@ proof fn passes_hope_on(
   require is_reach_with(stage.reached, dungeon, held)
   require if stage.has_chests(dungeon, chests, held.size + 1) {
     every key in keys {
-      if leads_out(key, stage.reached, dungeon.doors.drawn) { stage.untried.has(key) }
+      if leads_out(key, stage.reached, dungeon, dungeon.doors.drawn) { stage.untried.has(key) }
     }
   }
 
   claim if has_hope(dungeon, held) {
     stage.has_hope_left(dungeon, held)
-      or (is_in(stage.reached, dungeon.goal) and stage.untried.is_empty())
+      or (has_ending(stage.reached, dungeon) and stage.untried.is_empty())
   }
 
   // Once the goal is open, every larger set of keys opens it too, so only the other case needs
   // steps.
-  if not is_in(stage.reached, dungeon.goal) {
+  if not has_ending(stage.reached, dungeon) {
     prove every placement: Placement {
       if lies_in_reach(placement, dungeon, held) { stage.has_hope_left(dungeon, held) }
     } by {
