@@ -19,10 +19,22 @@ import ./tester { OutOfTests, Tester, has_been_right, is_right }
 part proofs/backward, proofs/refusal
 
 // The reasons that no placement can finish a dungeon.
-pub table Impossible | reason: Str {
-  too_few_chests     | "it has more keys than chests"
-  blocked_by_pins    | "the pinned keys block the goal, even for a player who has all the others"
-  chests_too_late    | "too few of its chests come before the locked doors"
+pub type Impossible =
+  | too_few_chests
+  | beyond_goal(room: Text)
+  | cut_off_by_pins(room: Text)
+  | blocked_by_pins
+  | chests_too_late
+
+pub fn Impossible.reason(self) -> Text {
+  even_so = "even for a player who has all the others"
+  match self {
+    :too_few_chests => "it has more keys than chests"
+    :beyond_goal(room) => "the required room {room} is beyond the goal"
+    :cut_off_by_pins(room) => "the pinned keys cut off the required room {room}, {even_so}"
+    :blocked_by_pins => "the pinned keys block the goal, {even_so}"
+    :chests_too_late => "too few of its chests come before the locked doors"
+  }
 }
 
 // **No placement finishes this dungeon.**
@@ -59,11 +71,16 @@ fn search(dungeon: Dungeon, edit tester: Tester) -> Plan? {
     fail Impossible.too_few_chests
   }
 
+  if missed_room(dungeon, dungeon.before_goal()) is some(room) {
+    fail Impossible.beyond_goal(dungeon.rooms[room])
+  }
+
   with_all = tester.test(holding(dungeon, keys))
   if not with_all.can_finish {
     // No placement gives a player more than every loose key.
     proof if has_been_right(dungeon) { is_blocked(dungeon, keys, with_all.reached) }
-    fail Impossible.blocked_by_pins
+    room = missed_room(dungeon, with_all.reached) else fail Impossible.blocked_by_pins
+    fail Impossible.cut_off_by_pins(dungeon.rooms[room])
   }
 
   order = find_order(dungeon, keys, chests, edit tester)

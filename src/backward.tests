@@ -125,6 +125,49 @@ test "each kind of impossible dungeon gets its reason" {
   expect placed("{corridor}chest r1\nchest r1") fails Impossible.chests_too_late
 }
 
+test "a required room that's beyond the goal or cut off by pins is named" {
+  hall = "start a\ngoal z\ndoor a z\ndoor a near\ndoor z far\ndoor a b red\nvisit near\n"
+  expect placed("{hall}visit far") fails Impossible.beyond_goal("far")
+  expect placed("start a\ngoal a\ndoor a b\nvisit b") fails Impossible.beyond_goal("b")
+  expect placed("{hall}visit b\npin red {each("b", "z", "far")}") fails Impossible.cut_off_by_pins(
+    "b"
+  )
+
+  // A locked way round is enough to put a room before the goal.
+  expect placed("{hall}visit far\ndoor b far blue").1 == 2 + 3
+  expect placed("{hall}visit far\ndoor b far blue\npin blue z") fails Impossible.cut_off_by_pins(
+    "far"
+  )
+}
+
+test "the reason for a refusal is true, and the chests aren't blamed for a room or a pin" {
+  var named = 0
+  for seed in 0..2000 {
+    text = samples.with_visits(samples.small_text(u32(seed)), u32(seed))
+    dungeon = samples.parsed(text)
+    beyond = model.beyond_goal(dungeon)
+    given =
+      dungeon.keys.map(key => some(key.pin.map(chest => dungeon.chests[chest]) else dungeon.start))
+    reached = model.reachable(dungeon, given)
+    cut_off = dungeon.required.filter(room => not reached.has(room))
+    _ = placed(text) catch Impossible(why) {
+      expect match why {
+        :too_few_chests => dungeon.keys.size > dungeon.chests.size
+        :beyond_goal(name) => cut_off.any(room => dungeon.rooms[room] == name and beyond.has(room))
+        :cut_off_by_pins(name) =>
+          cut_off.any(room => dungeon.rooms[room] == name and not beyond.has(room))
+        :blocked_by_pins => cut_off.is_empty() and not reached.has(dungeon.goal)
+        :chests_too_late => cut_off.is_empty() and reached.has(dungeon.goal)
+      }
+
+      named += Int(why is :cut_off_by_pins(_))
+      continue
+    }
+  }
+
+  expect named > 20
+}
+
 test "a start with no chest is noticed without rearranging the other keys" {
   var text = samples.corridor(30)
   for room in 1..30 { text.add("chest r{room}\nchest r{room}\n") }

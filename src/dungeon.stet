@@ -1,4 +1,5 @@
 // A dungeon as a student drew it, before any key is placed.
+import graph
 
 pub type RoomId = index of Dungeon.rooms
 pub type KeyId = index of Dungeon.keys
@@ -39,6 +40,18 @@ pub fn Dungeon.new(
 
   required = Set.of(visits).keys().sorted()
   Dungeon { doors: Doors(drawn, rooms.size), rooms, keys, chests, start, goal, visits, required }
+}
+
+// Says for each room whether it can be reached with all doors unlocked but the goal's room shut.
+// The other rooms are the goal, unless the player starts there, and those beyond it.
+pub fn Dungeon.before_goal(self) -> List<Bool> {
+  found = graph.reachable([@start], from => {
+    @doors.out_of(from).filter(door => not door.touches(@goal)).map(door => door.to)
+  })
+
+  var region = List.filled(@rooms.size, false)
+  for room in found { region[Int(room)] = true }
+  region
 }
 
 // A key opens every door that names it, and isn't used up. One that has no pin is called loose.

@@ -44,7 +44,7 @@ fn main() -> u8 {
       io.Error(error) => report_error(2, "{error}")
       dungeon_file.Mistake(mistake) => report_error(2, "{mistake}")
       backward.Impossible(why) =>
-        report_error(1, "no placement can finish this dungeon: {why.reason}")
+        report_error(1, "no placement can finish this dungeon: {why.reason()}")
       OutOfTests(_) => report_error(3, out_of_tests_advice)
     }
   }

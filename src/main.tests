@@ -94,6 +94,28 @@ test "an impossible dungeon exits with 1" with scenarios {
   })
 }
 
+test "a required room that no placement can open exits with 1, and is named" with scenarios {
+  (lines, reason) = each(
+    ("door out garden\nvisit garden\n", "the required room garden is beyond the goal"),
+    (
+      "door hall shrine red\npin red out\nvisit shrine\n",
+      "the pinned keys cut off the required room shrine, even for a player who has all the others",
+    ),
+  )
+
+  with_dungeon("start hall\ngoal out\ndoor hall out\n{lines}", () => {
+    expect run_command("dungeon --target 0 {each("", "--max-tests 1")}")
+      == failure(1, "no placement can finish this dungeon: {reason}")
+  })
+}
+
+test "a visit to the goal exits with 2" with scenarios {
+  with_dungeon("start hall\ngoal out\ndoor hall out\nvisit out\n", () => {
+    expect run_command("dungeon --target 0")
+      == failure(2, "line 4: out is the goal, so it can't be visited before the goal")
+  })
+}
+
 test "running out of tests exits with 3, unless only the old method did" with scenarios {
   with_dungeon(samples.corridor(20), () => {
     expect run_command("dungeon -t 0 --max-tests 22") == out_of_tests()

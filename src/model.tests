@@ -30,6 +30,21 @@ pub fn can_finish(dungeon: Dungeon, key_rooms: [RoomId]) -> Bool {
   has_finished(dungeon, reachable(dungeon, key_rooms.map(room => some(room))))
 }
 
+// The rooms to which every route from the start passes through the goal's room, locked or not.
+pub fn beyond_goal(dungeon: Dungeon) -> Set<RoomId> {
+  var beyond = Set.of(List.filled_by(dungeon.rooms.size, at => RoomId(at)))
+  beyond.retain(room => room != dungeon.start)
+  for _ in dungeon.rooms {
+    for door in dungeon.doors.drawn {
+      for (from, to) in [(door.from, door.to), (door.to, door.from)] {
+        if from != dungeon.goal and not beyond.has(from) { beyond.retain(room => room != to) }
+      }
+    }
+  }
+
+  beyond
+}
+
 // Tries every way to give each key its own chest, and keeps those that can be finished.
 pub fn solutions(dungeon: Dungeon) -> List<List<ChestId>> {
   var deals: List<List<ChestId>> = [[]]
