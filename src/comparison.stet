@@ -23,7 +23,7 @@ pub spec fn Comparison.is_sound(self, dungeon: Dungeon) -> Bool {
 
 // **The result is never further from the target than a successful old placement.**
 pub spec fn Comparison.is_no_worse(self, target: Int) -> Bool {
-  if @shuffled.plan is some(old_plan) {
+  if @shuffled.outcome is :finished(old_plan) {
     (@searched.plan.walkthrough.backtracking - target).abs()
       <= (old_plan.walkthrough.backtracking - target).abs()
   }
@@ -35,7 +35,7 @@ spec fn shuffle_gave(plan: Plan?, dungeon: Dungeon, seed: u32, max_tests: Int) -
     identical(its_dungeon, dungeon)
       and its_seed == seed
       and its_limit == max_tests
-      and shuffled.plan == plan
+      and shuffled.plan() == plan
   }
 }
 
@@ -48,7 +48,9 @@ spec fn placing_took(tests: Int) -> Bool {
 // Fails with OutOfTests only if neither method found a placement.
 pub fn compare(dungeon: Dungeon, target: Target, seed: u32, max_tests: TestLimit) -> Comparison {
   claim if succeeds { result.is_sound(dungeon) and result.is_no_worse(target) }
-  claim if succeeds { shuffle_gave(result.shuffled.plan, dungeon, seed, max_tests) }
+  claim if succeeds {
+    shuffle_gave(result.shuffled.plan(), dungeon, seed, max_tests)
+  }
 
   // **The counts of tests are the true ones.** The old method's is the one that the C code gave.
   claim if succeeds {
@@ -89,7 +91,7 @@ pub fn compare(dungeon: Dungeon, target: Target, seed: u32, max_tests: TestLimit
 
   shuffled = shuffle.until_solvable(dungeon, seed, max_tests)
   var is_based_on_old = false
-  if shuffled.plan is some(old_plan) and is_closer(old_plan, best, target) {
+  if shuffled.outcome is :finished(old_plan) and is_closer(old_plan, best, target) {
     best = exchange.approach(dungeon, target, old_plan, seed, edit tester)
     is_based_on_old = true
   }

@@ -8,7 +8,7 @@ test "the new method's tests are its calls of the C tester" {
 
 test "the new method solves a corridor that defeats the old one" {
   comparison = compare(samples.parsed(samples.corridor(20)), 0, 1, 10_000)
-  expect comparison.shuffled == Shuffled { plan: none, tests: 10_000 }
+  expect comparison.shuffled == Shuffled { outcome: :out_of_tests, tests: 10_000 }
   expect comparison.searched.tests_to_place == 23 and not comparison.searched.is_based_on_old
 }
 
@@ -17,7 +17,7 @@ test "the new method solves a corridor that defeats the old one" {
 test "a lucky shuffle is kept when the search has too few tests to match it" {
   comparison = compare(samples.parsed(samples.castle), 4, 1, each(2, 7))
   expect comparison.searched.is_based_on_old
-    and comparison.searched.plan == comparison.shuffled.plan
+    and comparison.searched.plan == comparison.shuffled.plan()
 }
 
 test "running out of tests isn't reported as an impossible dungeon" {
@@ -30,7 +30,7 @@ test "there's a result whenever the old shuffle finds one, however few tests are
     dungeon = samples.parsed(samples.scarce_text(u32(seed)))
     max_tests = [1, 2, 5, 12, 100][seed % 5]
     alone = shuffle.until_solvable(dungeon, u32(seed), max_tests)
-    if alone.plan is none { continue }
+    if alone.plan() is none { continue }
     expect compare(dungeon, 3, u32(seed), max_tests).shuffled == alone
     shuffled += 1
   }

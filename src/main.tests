@@ -109,6 +109,32 @@ test "a required room that no placement can open exits with 1, and is named" wit
   })
 }
 
+// With seed 2, the old shuffle puts the red key in the shrine.
+const locked_shrine = "start hall\ngoal out\ndoor hall out\ndoor hall shrine red\nchest hall\nchest shrine\nvisit shrine\n"
+
+test "an old placement that cuts off rooms is shown, and needn't be matched" with scenarios {
+  with_dungeon("visit crypt\nvisit hall\n{locked_shrine}door shrine crypt\n", () => {
+    expect run_command("dungeon --target 0 --seed 2").stdout.starts_with("""
+      == Old method: shuffle until solvable ==
+      Tests: 1
+      Its placement cuts off required rooms: shrine, crypt
+
+      Keys:
+        red  in shrine  (out of reach)
+
+      == New method: place backward, then exchange ==
+      """)
+  })
+}
+
+test "an old placement that cuts off a room is never the result" with scenarios {
+  with_dungeon(locked_shrine, () => {
+    expect run_command("dungeon --target 0 --seed 2 --max-tests {each(1..=3)}") == out_of_tests()
+    expect run_command("dungeon --target 0 --seed 2 --max-tests 4").stdout
+      .contains("(4 to place, 0 to exchange)\nBacktracking: 1 of 3 steps, 1 over the target of 0\n")
+  })
+}
+
 test "a visit to the goal exits with 2" with scenarios {
   with_dungeon("start hall\ngoal out\ndoor hall out\nvisit out\n", () => {
     expect run_command("dungeon --target 0")

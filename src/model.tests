@@ -96,6 +96,7 @@ fn open_doors(dungeon: Dungeon, key_rooms: [RoomId], visited: Set<RoomId>) -> Li
   var open = List<Door>()
   for door in dungeon.doors.drawn {
     if door.key is some(key) and not visited.has(key_rooms[Int(key)]) { continue }
+    if is_shut(dungeon, visited, door) { continue }
     open.extend([door, Door { ..door, from: door.to, to: door.from }])
   }
 
@@ -116,11 +117,12 @@ fn first_step_toward(wanted: Set<RoomId>, here: RoomId, doors: [Door]) -> Door? 
   none
 }
 
-// The steps of a player who looks afresh for the nearest key, or the goal, before each one.
+// The steps of a player who looks afresh before each for the nearest key, required room or the
+// goal.
 pub fn walk(dungeon: Dungeon, key_rooms: [RoomId]) -> List<Door>? {
   var here = dungeon.start, visited = Set.of([here]), steps = List<Door>()
-  while here != dungeon.goal {
-    wanted = Set.of(key_rooms + [dungeon.goal]).difference(visited)
+  while not has_finished(dungeon, visited) {
+    wanted = Set.of(key_rooms + dungeon.required + [dungeon.goal]).difference(visited)
     step = try first_step_toward(wanted, here, open_doors(dungeon, key_rooms, visited))
     steps.push(step)
     visited.add(step.to)

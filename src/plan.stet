@@ -1,5 +1,5 @@
 // A placement that can be finished, with the walkthrough that shows it.
-import ./dungeon { Dungeon, KeyId }
+import ./dungeon { Dungeon, KeyId, RoomId }
 import ./old_module { Verdict }
 import ./placement { Placement }
 import ./reach { is_in }
@@ -24,15 +24,25 @@ pub fn Plan.of(dungeon: Dungeon, placement: Placement, verdict: Verdict) -> Plan
   claim (result is not none) == verdict.can_finish
   claim if result is some(plan) { plan.placement == placement and plan.is_sound(dungeon) }
   claim if result is some(plan) {
-    every key, room in placement.key_rooms(dungeon) {
-      plan.out_of_reach.count(marked => Int(marked) == key) == Int(not is_in(verdict.reached, room))
-    }
+    are_out_of_reach(plan.out_of_reach, placement.key_rooms(dungeon), verdict)
   }
 
   if not verdict.can_finish { return none }
   key_rooms = placement.rooms(dungeon)
   played = walkthrough.play(dungeon, key_rooms)
     else panic("the C tester passed a placement that can't be finished")
+
+  Plan { placement, walkthrough: played, out_of_reach: keys_out_of_reach(key_rooms, verdict) }
+}
+
+pub spec fn are_out_of_reach(keys: [KeyId], key_rooms: [RoomId], verdict: Verdict) -> Bool {
+  every key, room in key_rooms {
+    keys.count(marked => Int(marked) == key) == Int(not is_in(verdict.reached, room))
+  }
+}
+
+pub fn keys_out_of_reach(key_rooms: [RoomId], verdict: Verdict) -> List<KeyId> {
+  claim are_out_of_reach(result, key_rooms, verdict)
 
   var out_of_reach = List<KeyId>()
   for key, room in key_rooms {
@@ -41,7 +51,7 @@ pub fn Plan.of(dungeon: Dungeon, placement: Placement, verdict: Verdict) -> Plan
     if not verdict.reached[Int(room)] { out_of_reach.push(KeyId(key)) }
   }
 
-  Plan { placement, walkthrough: played, out_of_reach }
+  out_of_reach
 }
 
 pub fn Plan.distance_from(self, target: Target) -> Int {

@@ -52,6 +52,13 @@ pub spec fn none_left_out(key_rooms: [RoomId]) -> [RoomId?] {
   key_rooms.map(room => some(room))
 }
 
+// Whether any player could get to a room.
+pub spec fn can_enter(dungeon: Dungeon, key_rooms: [RoomId], room: RoomId) -> Bool {
+  every region: List<Bool> {
+    if confines(region, dungeon, none_left_out(key_rooms)) { is_in(region, room) }
+  }
+}
+
 // **A dungeon can be finished** if nothing shuts the player away from a required room or the goal.
 // `walkthrough.play` is proved to find a walkthrough exactly when this holds.
 pub spec fn can_finish(dungeon: Dungeon, key_rooms: [RoomId]) -> Bool {

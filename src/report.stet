@@ -2,8 +2,9 @@
 import unicode
 import ./comparison { Comparison, Searched }
 import ./dungeon { Dungeon, KeyId, RoomId }
+import ./placement { Placement }
 import ./plan { Plan, Target }
-import ./shuffle { Shuffled }
+import ./shuffle { CutOff, Shuffled }
 
 pub fn text(dungeon: Dungeon, target: Target, comparison: Comparison) -> Text {
   proved require comparison.is_sound(dungeon) and comparison.is_no_worse(target)
@@ -17,8 +18,22 @@ fn old_section(dungeon: Dungeon, target: Target, shuffled: Shuffled) -> Text {
   proved require shuffled.is_sound(dungeon)
 
   heading = "== Old method: shuffle until solvable ==\nTests: {shuffled.tests}\n"
-  plan = shuffled.plan else return "{heading}None of its shuffles could be finished.\n"
-  heading + plan_text(dungeon, target, plan)
+  heading + match shuffled.outcome {
+    :finished(plan) => plan_text(dungeon, target, plan)
+    :cut_off(cut_off) => cut_off_text(dungeon, cut_off)
+    :out_of_tests => "None of its shuffles could be finished.\n"
+  }
+}
+
+fn cut_off_text(dungeon: Dungeon, cut_off: CutOff) -> Text {
+  proved require cut_off.is_sound(dungeon)
+
+  """
+    Its placement cuts off required rooms: {cut_off.rooms.map(room => dungeon.rooms[room]).join(", ")}
+
+    Keys:
+    {key_table(dungeon, cut_off.placement, cut_off.out_of_reach)}
+    """
 }
 
 fn new_section(dungeon: Dungeon, target: Target, searched: Searched) -> Text {
@@ -41,7 +56,7 @@ fn plan_text(dungeon: Dungeon, target: Target, plan: Plan) -> Text {
     Backtracking: {backtracking_text(plan, target)}
 
     Keys:
-    {key_table(dungeon, plan)}
+    {key_table(dungeon, plan.placement, plan.out_of_reach)}
     Walkthrough:
     {walkthrough_table(dungeon, plan)}
     """
@@ -57,17 +72,17 @@ fn backtracking_text(plan: Plan, target: Target) -> Text {
 }
 
 // The empty first column indents a table.
-fn key_table(dungeon: Dungeon, plan: Plan) -> Text {
+fn key_table(dungeon: Dungeon, placement: Placement, out_of_reach: [KeyId]) -> Text {
   if dungeon.keys.is_empty() { return "  none\n" }
   var rows = List<List<Text>>()
-  for at, room in plan.placement.rooms(dungeon) {
+  for at, room in placement.rooms(dungeon) {
     key = dungeon.keys[at]
     var row: List<Text> = ["", key.name, "in {dungeon.rooms[room]}"]
     if key.pin is not none { row.push("(pinned)") }
     rows.push(row)
   }
 
-  for key in plan.out_of_reach { rows[Int(key)].push("(out of reach)") }
+  for key in out_of_reach { rows[Int(key)].push("(out of reach)") }
   unicode.format_table(rows, [])
 }
 

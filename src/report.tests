@@ -7,7 +7,7 @@ import ./shuffle
 // These dungeons leave the shuffle no choice.
 fn shown(drawing: Str, target: Target) -> Text {
   dungeon = samples.parsed(drawing)
-  plan = shuffle.until_solvable(dungeon, 1, 1).plan else panic("it can be finished")
+  plan = shuffle.until_solvable(dungeon, 1, 1).plan() else panic("it can be finished")
   plan_text(dungeon, target, plan)
 }
 
@@ -124,7 +124,7 @@ test "both methods' keys, marks and walkthroughs are true to the drawing" {
       (old_text, some(new_text)) =
         text(dungeon, target, compared).cut_text("== New") else panic("a section is missing")
       check_printed(drawing, target, new_text)
-      if compared.shuffled.plan is not none { check_printed(drawing, target, old_text) }
+      if compared.shuffled.plan() is not none { check_printed(drawing, target, old_text) }
       if old_text.count("(out of reach)") > 1 { with_several_marks += 1 }
     }
   }

@@ -1,24 +1,49 @@
 // The old method, which reshuffles the keys until the dungeon can be finished.
-import ./dungeon { ChestId, Dungeon }
+import ./dungeon { ChestId, Dungeon, KeyId, RoomId }
 import ./old_module { Deal, OldDungeon }
 import ./placement { Placement }
-import ./plan { Plan }
+import ./plan { Plan, keys_out_of_reach }
+import ./reach { can_enter, can_finish }
 import ./tester { TestLimit }
+import ./walkthrough
 
-// There's no plan if the tests ran out.
-pub data Shuffled { plan: Plan?, tests: Size }
+pub data Shuffled { outcome: Outcome, tests: Size }
+pub type Outcome = finished(Plan) | cut_off(CutOff) | out_of_tests
+
+// A placement that the C shuffle passed, but that keeps the player out of these required rooms.
+pub data CutOff { placement: Placement, rooms: List<RoomId>, out_of_reach: List<KeyId> }
+
+pub fn Shuffled.plan(self) -> Plan? {
+  if @outcome is :finished(plan) { plan } else { none }
+}
+
+// **An old placement is set aside only if it can't be finished,** and its list of rooms is exact.
+pub spec fn CutOff.is_sound(self, dungeon: Dungeon) -> Bool {
+  key_rooms = @placement.key_rooms(dungeon)
+  @placement.fits(dungeon) and not can_finish(dungeon, key_rooms) and every room: RoomId {
+    @rooms.has(room) == (dungeon.required.has(room) and not can_enter(dungeon, key_rooms, room))
+  }
+}
 
 pub spec fn Shuffled.is_sound(self, dungeon: Dungeon) -> Bool {
-  if @plan is some(plan) { plan.is_sound(dungeon) }
+  match @outcome {
+    :finished(plan) => plan.is_sound(dungeon)
+    :cut_off(cut_off) => cut_off.is_sound(dungeon)
+    :out_of_tests => true
+  }
 }
 
 // It has the C shuffle's count, and its placement if that passed.
 spec fn Shuffled.is_from(self, deal: Deal) -> Bool {
-  @tests == deal.tests
-    and (@plan is not none) == deal.verdict.can_finish
-    and if @plan is some(plan) {
-      plan.placement.chests.map(chest => Int(chest)) == deal.key_chests
-    }
+  @tests == deal.tests and match @outcome {
+    :finished(plan) => is_passed(plan.placement, deal)
+    :cut_off(cut_off) => is_passed(cut_off.placement, deal)
+    :out_of_tests => not deal.verdict.can_finish
+  }
+}
+
+spec fn is_passed(placement: Placement, deal: Deal) -> Bool {
+  deal.verdict.can_finish and placement.chests.map(chest => Int(chest)) == deal.key_chests
 }
 
 pub fn until_solvable(dungeon: Dungeon, seed: u32, max_tests: TestLimit) -> Shuffled {
@@ -31,9 +56,21 @@ pub fn until_solvable(dungeon: Dungeon, seed: u32, max_tests: TestLimit) -> Shuf
   pins = dungeon.keys.map(key => key.pin.map(chest => Int(chest)) else old_module.absent)
   var loaded = old_module.load(dungeon)
   deal = loaded.shuffle(dungeon.chests.map(room => Int(room)), pins, seed, max_tests)
-  if not deal.verdict.can_finish { return Shuffled { plan: none, tests: deal.tests } }
+  Shuffled { outcome: outcome_of(dungeon, deal), tests: deal.tests }
+}
 
+fn outcome_of(dungeon: Dungeon, deal: Deal) -> Outcome {
+  if not deal.verdict.can_finish { return :out_of_tests }
   placement = Placement.checked(dungeon, deal.key_chests.map(chest => ChestId(chest)))
     else panic("the C shuffle lost a key, filled a chest twice or moved a pin")
-  Shuffled { plan: Plan.of(dungeon, placement, deal.verdict), tests: deal.tests }
+
+  key_rooms = placement.rooms(dungeon)
+  rooms = walkthrough.cut_off_rooms(dungeon, key_rooms)
+  if not rooms.is_empty() {
+    out_of_reach = keys_out_of_reach(key_rooms, deal.verdict)
+    return :cut_off(CutOff { placement, rooms, out_of_reach })
+  }
+
+  // The goal opens, so the verdict on the dungeon without required rooms is true of this one.
+  :finished(Plan.of(dungeon, placement, deal.verdict) else panic("the verdict passed it"))
 }

@@ -1,8 +1,8 @@
-// Plays a dungeon. The player takes the shortest open route to the nearest key that they lack, or
-// to the goal if that's nearer, until they enter the goal. Ties go to the door that was drawn
-// first.
+// Plays a dungeon. The player takes the shortest open route to the nearest key that they lack,
+// required room that they haven't entered or the goal, until they enter the goal. Its room is shut
+// while a required room is left. Ties go to the door that was drawn first.
 import ./dungeon { Door, Dungeon, RoomId, is_among }
-import ./reach { can_finish, confines, is_in, none_left_out, opens_from }
+import ./reach { can_enter, can_finish, confines, has_ending, is_in, none_left_out, opens_from }
 
 part proofs/walkthrough
 
@@ -17,6 +17,10 @@ spec fn has_visited(start: RoomId, steps: [Door], room: RoomId) -> Bool {
   room == start or any step in steps { step.to == room }
 }
 
+spec fn has_visited_required(dungeon: Dungeon, steps: [Door]) -> Bool {
+  every room in dungeon.required { has_visited(dungeon.start, steps, room) }
+}
+
 // **Keys come before their doors.** Each step goes from where the player is, through a door that
 // was drawn. If that's locked, the player has already been in its key's room. No step leaves
 // the goal, so the walk ends on first entering it.
@@ -29,16 +33,22 @@ spec fn is_legal(dungeon: Dungeon, key_rooms: [RoomId], steps: [Door]) -> Bool {
     and is_open(dungeon, key_rooms, before, step)
 }
 
+// The goal's room is shut until the player has been in every required room.
 spec fn is_open(dungeon: Dungeon, key_rooms: [RoomId], before: [Door], door: Door) -> Bool {
   is_among(door, dungeon.doors.drawn)
+    and (door.to != dungeon.goal or has_visited_required(dungeon, before))
     and if door.key is some(key) {
       key_rooms.get(Int(key)) is some(room) and has_visited(dungeon.start, before, room)
     }
 }
 
-// Whether a room is the goal, or has a key that the player lacks.
+// Whether a room is the goal, is required or has a key.
+spec fn is_stop(dungeon: Dungeon, key_rooms: [RoomId], room: RoomId) -> Bool {
+  room == dungeon.goal or dungeon.required.has(room) or key_rooms.has(room)
+}
+
 spec fn is_next_stop(dungeon: Dungeon, key_rooms: [RoomId], before: [Door], room: RoomId) -> Bool {
-  (room == dungeon.goal or key_rooms.has(room)) and not has_visited(dungeon.start, before, room)
+  is_stop(dungeon, key_rooms, room) and not has_visited(dungeon.start, before, room)
 }
 
 // **Backtracking** is the number of steps into a room that the player has already been in.
@@ -55,7 +65,7 @@ spec fn is_route(from: RoomId, route: [Door]) -> Bool {
   }
 }
 
-// Whether a player who has taken these steps could follow a route to a key or the goal.
+// Whether a player who has taken these steps could follow a route to a new stop.
 spec fn leads_to_a_stop(
   dungeon: Dungeon,
   key_rooms: [RoomId],
@@ -79,8 +89,9 @@ spec fn is_shortest_leg(
   }
 }
 
-// **The player heads for the nearest key,** or the goal. The walk is made of legs, and no open
-// route to any key that the player lacks, or to the goal, is shorter than the leg that they take.
+// **The player heads for the nearest key,** required room or the goal. The walk is made of legs,
+// and no open route to a stop that the player hasn't been in is shorter than the leg that they
+// take.
 spec fn heads_for_nearest(dungeon: Dungeon, key_rooms: [RoomId], steps: [Door]) -> Bool {
   steps.is_empty() or any at in 0..steps.size {
     heads_for_nearest(dungeon, key_rooms, steps[..at])
@@ -91,6 +102,7 @@ spec fn heads_for_nearest(dungeon: Dungeon, key_rooms: [RoomId], steps: [Door]) 
 pub spec fn Walkthrough.solves(self, dungeon: Dungeon, key_rooms: [RoomId]) -> Bool {
   is_legal(dungeon, key_rooms, @steps)
     and room_after(dungeon.start, @steps) == dungeon.goal
+    and has_visited_required(dungeon, @steps)
     and @backtracking == revisits(dungeon.start, @steps)
 }
 
@@ -106,13 +118,25 @@ pub proof fn ends_on_entering_goal(dungeon: Dungeon, key_rooms: [RoomId], walk: 
   claim every at, step in walk.steps { (step.to == dungeon.goal) == (at == walk.steps.size - 1) }
 }
 
+// **A walkthrough enters every required room before it first enters the goal.**
+pub proof fn skips_no_required_room(dungeon: Dungeon, key_rooms: [RoomId], walk: Walkthrough) {
+  require walk.solves(dungeon, key_rooms)
+  claim every room in dungeon.required {
+    room == dungeon.start or any at, step in walk.steps {
+      step.to == room and every earlier in walk.steps[..at + 1] {
+        earlier.from != dungeon.goal and earlier.to != dungeon.goal
+      }
+    }
+  }
+}
+
 // No walk of any kind solves a dungeon that can't be finished.
 pub proof fn needs_a_way_through(dungeon: Dungeon, key_rooms: [RoomId], walk: Walkthrough) {
   require walk.solves(dungeon, key_rooms)
   claim can_finish(dungeon, key_rooms)
 
   prove every region: List<Bool> {
-    if confines(region, dungeon, none_left_out(key_rooms)) { is_in(region, dungeon.goal) }
+    if confines(region, dungeon, none_left_out(key_rooms)) { has_ending(region, dungeon) }
   } by {
     stays_inside(dungeon, key_rooms, walk.steps, region)
   }
@@ -123,8 +147,31 @@ pub fn play(dungeon: Dungeon, key_rooms: [RoomId]) -> Walkthrough? {
   claim if result is some(walkthrough) { walkthrough.is_by_the_rules(dungeon, key_rooms) }
   claim (result is not none) == can_finish(dungeon, key_rooms)
 
+  player = explore(dungeon, key_rooms)
+  if player.here != dungeon.goal or player.is_goal_shut(dungeon) { return none }
+  played = Walkthrough { steps: player.steps, backtracking: player.backtracking }
+  proof needs_a_way_through(dungeon, key_rooms, played)
+  played
+}
+
+// The required rooms that no player could enter before the goal.
+pub fn cut_off_rooms(dungeon: Dungeon, key_rooms: [RoomId]) -> List<RoomId> {
+  claim every room: RoomId {
+    result.has(room) == (dungeon.required.has(room) and not can_enter(dungeon, key_rooms, room))
+  }
+
+  if dungeon.required.is_empty() { return [] }  // This only saves a walk.
+  player = explore(dungeon, key_rooms)
+  dungeon.required.filter(room => not player.visited[Int(room)])
+}
+
+// Plays until the player is in the goal's room, or is stuck.
+fn explore(dungeon: Dungeon, key_rooms: [RoomId]) -> Player {
+  claim result.has_played_fair(dungeon, key_rooms)
+  claim heads_for_nearest(dungeon, key_rooms, result.steps)
+
   var is_wanted = List.filled(dungeon.rooms.size, false)
-  for room in key_rooms { is_wanted[Int(room)] = true }
+  for room in key_rooms + dungeon.required { is_wanted[Int(room)] = true }
   is_wanted[Int(dungeon.goal)] = true
 
   var player = Player { here: dungeon.start, visited: List.filled(dungeon.rooms.size, false) }
@@ -136,14 +183,12 @@ pub fn play(dungeon: Dungeon, key_rooms: [RoomId]) -> Walkthrough? {
     // Each pass adds one leg, by a shortest route.
     invariant heads_for_nearest(dungeon, key_rooms, player.steps)
 
-    route = try player.route_to_nearest(dungeon, key_rooms, is_wanted)
+    route = player.route_to_nearest(dungeon, key_rooms, is_wanted) else break
     proof add_leg(dungeon, key_rooms, player.steps, route)
     player.follow(dungeon, key_rooms, route)
   }
 
-  played = Walkthrough { steps: player.steps, backtracking: player.backtracking }
-  proof needs_a_way_through(dungeon, key_rooms, played)
-  played
+  player
 }
 
 type Player { here: RoomId, visited: List<Bool>, steps: List<Door> = [], backtracking: Size = 0 }
@@ -163,6 +208,7 @@ spec fn Player.has_been_in(self, room: RoomId) -> Bool { @visited.get(Int(room))
 spec fn Player.may_use(self, dungeon: Dungeon, key_rooms: [RoomId], door: Door) -> Bool {
   door.from != dungeon.goal
     and is_among(door, dungeon.doors.drawn)
+    and (door.to != dungeon.goal or has_visited_required(dungeon, @steps))
     and if door.key is some(key) { key_rooms.get(Int(key)) is some(room) and @has_been_in(room) }
 }
 
@@ -179,6 +225,12 @@ fn Player.follow(edit self, dungeon: Dungeon, key_rooms: [RoomId], route: [Door]
   }
 }
 
+fn Player.is_goal_shut(self, dungeon: Dungeon) -> Bool {
+  claim result == any room in dungeon.required { not @has_been_in(room) }
+
+  dungeon.required.any(room => not @visited[Int(room)])
+}
+
 // The player holds the keys of every room that they've visited.
 fn Player.can_open(self, key_rooms: [RoomId], door: Door) -> Bool {
   key = door.key else return true
@@ -193,9 +245,7 @@ fn Player.route_to_nearest(
   is_wanted: [Bool],
 ) -> List<Door>? {
   proved require @has_played_fair(dungeon, key_rooms) and @here != dungeon.goal
-  proved require every room: RoomId {
-    is_in(is_wanted, room) == (room == dungeon.goal or key_rooms.has(room))
-  }
+  proved require every room: RoomId { is_in(is_wanted, room) == is_stop(dungeon, key_rooms, room) }
 
   proved require is_wanted.size == dungeon.rooms.size and Int(@here) < dungeon.rooms.size
   claim if result is some(route) { is_shortest_leg(dungeon, key_rooms, @steps, route) }
@@ -204,6 +254,7 @@ fn Player.route_to_nearest(
     is_route(@here, route) and every door in route { @may_use(dungeon, key_rooms, door) }
   }
 
+  is_goal_shut = @is_goal_shut(dungeon)
   var entered_by = List<Door?>.filled(dungeon.rooms.size, none), queue = Deque<RoomId>()
   queue.push_back(@here)
 
@@ -223,6 +274,7 @@ fn Player.route_to_nearest(
     for tried, door in exits {
       invariant search.is_trying(room, exits[..tried])
 
+      if is_goal_shut and door.to == dungeon.goal { continue }
       if door.to != @here and entered_by[Int(door.to)] is none and @can_open(key_rooms, door) {
         spec search = search.entered(door, exits[..tried])
         entered_by[Int(door.to)] = door

@@ -36,8 +36,30 @@ test "of two rooms that are equally near, the one whose door was drawn first win
   expect played("start a\ngoal z\ndoor a z\ndoor a b\ndoor b c red", ["b"]) == "z: 0"
 }
 
+test "the player heads for a required room as for a key" {
+  hall = "start a\ngoal z\ndoor a z\ndoor a b\ndoor a c\ndoor c d red\n"
+  expect played("{hall}visit a", ["b"]) == "z: 0"
+  expect played("{hall}visit b", ["c"]) == "b a z: 1"
+  expect played("{hall}visit c", ["b"]) == "b a c a z: 2"
+}
+
+test "a shut goal is no short cut, and keeps its key" {
+  ring = "start a\ngoal z\ndoor a z\ndoor z d\ndoor a b\ndoor b c\ndoor c d red\nvisit d"
+  expect played(ring, ["a"]) == "b c d z: 0"
+  expect played(ring, ["z"]) == "stuck"
+  expect played("start a\ngoal a\ndoor a b\nvisit b", []) == "stuck"
+}
+
+test "the rooms that are cut off are those that a model can't reach" (seed: u32) {
+  dungeon = samples.small_with_visits(seed)
+  var rng = random.stream(seed, 1)
+  key_rooms = dungeon.keys.map(_ => RoomId(rng.below(dungeon.rooms.size)))
+  reached = model.reachable(dungeon, key_rooms.map(room => some(room)))
+  expect cut_off_rooms(dungeon, key_rooms) == dungeon.required.filter(room => not reached.has(room))
+}
+
 test "the player finishes whenever that's possible" (seed: u32) {
-  dungeon = samples.small(seed)
+  dungeon = each(samples.small(seed), samples.small_with_visits(seed))
   var rng = random.stream(seed, 1)
   key_rooms = dungeon.keys.map(_ => RoomId(rng.below(dungeon.rooms.size)))
   expect (play(dungeon, key_rooms) is not none) == model.can_finish(dungeon, key_rooms)
@@ -53,7 +75,9 @@ test "the player takes a model's route, door for door" {
   for number in 0..500 {
     seed = u32(number)
     var rng = random.stream(seed, 1)
-    for dungeon in [samples.small(seed), samples.parsed(samples.tangled_text(seed))] {
+    plain = [samples.small_text(seed), samples.tangled_text(seed)]
+    for text in plain + plain.map(drawing => samples.with_visits(drawing, seed)) {
+      dungeon = samples.parsed(text)
       key_rooms = dungeon.keys.map(_ => RoomId(rng.below(dungeon.rooms.size)))
       steps = play(dungeon, key_rooms)?.steps
       expect steps == model.walk(dungeon, key_rooms)
