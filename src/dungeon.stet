@@ -54,6 +54,14 @@ pub fn Dungeon.before_goal(self) -> List<Bool> {
   region
 }
 
+// Also requires every room but the goal and those beyond it.
+pub fn Dungeon.require_all(edit self) {
+  var is_required = @before_goal()
+  is_required[Int(@goal)] = false
+  for room in @required { is_required[Int(room)] = true }
+  @required = List.filled_by(@rooms.size, at => RoomId(at)).filter(room => is_required[Int(room)])
+}
+
 // A key opens every door that names it, and isn't used up. One that has no pin is called loose.
 pub data DoorKey { name: Text, pin: ChestId? = none }
 

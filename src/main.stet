@@ -1,4 +1,4 @@
-// keys FILE --target STEPS [--seed N] [--max-tests N]
+// keys FILE --target STEPS [--visit-all] [--seed N] [--max-tests N]
 //
 // Places the keys in a dungeon by the old method and the new one, and prints both results.
 import cli
@@ -15,6 +15,7 @@ import ./tester { OutOfTests, TestLimit }
 data Options {
   file: cli.File,
   target: Target,                 // how many steps should lead back into a room already seen
+  visit_all: Bool,                // require every room but the goal and those beyond it
   seed: u32 = 1,                  // change this for different placements
   max_tests: TestLimit = 10_000,  // the most tests that each method may use
 }
@@ -27,7 +28,8 @@ const out_of_tests_advice =
     + "Look for too few chests before the locked doors, and try a higher --max-tests"
 
 fn run(options: Options) {
-  dungeon = dungeon_file.parse(io.read_text(options.file.path()))
+  var dungeon = dungeon_file.parse(io.read_text(options.file.path()))
+  if options.visit_all { dungeon.require_all() }
   compared = comparison.compare(dungeon, options.target, options.seed, options.max_tests)
   results = report.text(dungeon, options.target, compared)
   io.with_stdout(add => add(results))

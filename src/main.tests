@@ -1,5 +1,6 @@
 // These tests run the real main on a simulated machine.
 import server/scenarios { CommandResult, run_command }
+import ./dungeon { RoomId }
 import ./model
 import ./old_module { OldDungeon }
 import ./playtest
@@ -18,6 +19,14 @@ fn out_of_tests() -> CommandResult {
   cause = "neither method found a placement within the limit on tests"
   advice = "Look for too few chests before the locked doors, and try a higher --max-tests"
   failure(3, "{cause}, and the dungeon may be impossible. {advice}")
+}
+
+// What's printed for a dungeon that has no loose keys.
+fn from_both(plan: Str) -> CommandResult {
+  stdout = "== Old method: shuffle until solvable ==\nTests: 1\n{plan}\n\n"
+    + "== New method: place backward, then exchange ==\n"
+    + "Tests: 3 (3 to place, 0 to exchange)\n{plan}\n"
+  CommandResult { exit_code: 0, stdout }
 }
 
 test "a file that's missing or has a mistake exits with 2" with scenarios {
@@ -69,12 +78,7 @@ test "a # where a word could begin is a comment" with scenarios {
       3.  unlock the gold door, go to out
     """
 
-  with_dungeon(dungeon, () => {
-    stdout = "== Old method: shuffle until solvable ==\nTests: 1\n{plan}\n\n"
-      + "== New method: place backward, then exchange ==\n"
-      + "Tests: 3 (3 to place, 0 to exchange)\n{plan}\n"
-    expect run_command("dungeon --target 1") == CommandResult { exit_code: 0, stdout }
-  })
+  with_dungeon(dungeon, () => { expect run_command("dungeon --target 1") == from_both(plan) })
 }
 
 test "a wrong option exits with 2" with scenarios {
@@ -90,6 +94,118 @@ test "an impossible dungeon exits with 1" with scenarios {
   with_dungeon(samples.corridor(1) + "chest r1", () => {
     reason = "too few of its chests come before the locked doors"
     expect run_command("dungeon -t 0")
+      == failure(1, "no placement can finish this dungeon: {reason}")
+  })
+}
+
+test "a required room is visited though that misses the target" with scenarios {
+  dungeon = """
+    start hall
+    goal out
+    door hall out
+    door hall cell
+    door hall shrine red
+    door hall attic
+    door shrine vault gold
+    pin red cell
+    pin gold shrine
+    visit shrine
+    """
+
+  plan = """
+    Backtracking: 2 of 5 steps, 2 over the target of 0
+
+    Keys:
+      red   in cell    (pinned)
+      gold  in shrine  (pinned)
+
+    Walkthrough:
+          start in hall
+      1.  go to cell, take the red key
+      2.  back to hall
+      3.  unlock the red door, go to shrine (required), take the gold key
+      4.  back to hall
+      5.  go to out
+    """
+
+  with_dungeon(dungeon, () => { expect run_command("dungeon --target 0") == from_both(plan) })
+}
+
+test "the player goes round a shut goal" with scenarios {
+  dungeon = """
+    start hall
+    goal out
+    door hall out
+    door out shrine
+    door hall east
+    door east bridge
+    door bridge shrine
+    visit shrine
+    """
+
+  plan = """
+    Backtracking: 0 of 4 steps, on target
+
+    Keys:
+      none
+
+    Walkthrough:
+          start in hall
+      1.  go to east
+      2.  go to bridge
+      3.  go to shrine (required)
+      4.  go to out
+    """
+
+  with_dungeon(dungeon, () => { expect run_command("dungeon --target 0") == from_both(plan) })
+}
+
+test "--visit-all requires the rooms before the goal, and adds no marks" with scenarios {
+  dungeon = """
+    visit hall
+    visit east
+    visit east
+    start hall
+    goal out
+    door hall out
+    door out garden
+    door hall west
+    door hall east
+    door west tower red
+    pin red east
+    """
+
+  plan = """
+    Backtracking: 5 of 9 steps, 1 under the target of 6
+
+    Keys:
+      red  in east  (pinned)
+
+    Walkthrough:
+          start in hall (required)
+      1.  go to west
+      2.  back to hall
+      3.  go to east (required), take the red key
+      4.  back to hall
+      5.  back to west
+      6.  unlock the red door, go to tower
+      7.  back to west
+      8.  back to hall
+      9.  go to out
+    """
+
+  with_dungeon(dungeon, () => {
+    expect run_command("dungeon --target 6 --visit-all") == from_both(plan)
+  })
+}
+
+test "--visit-all can leave too few chests" with scenarios {
+  dungeon =
+    "start hall\ngoal out\ndoor hall out gold\ndoor hall shrine red\nchest hall\nchest out\n"
+  with_dungeon(dungeon, () => {
+    reason = "too few of its chests come before the locked doors"
+    expect run_command("dungeon --target 0").exit_code == 0
+    expect run_command("dungeon --target 0 --visit-all")
       == failure(1, "no placement can finish this dungeon: {reason}")
   })
 }
@@ -195,11 +311,15 @@ test "a seed repeats its results, and another gives others" with scenarios {
 }
 
 test "what's printed keeps every rule" (seed: u32, amount: u8) with scenarios {
-  drawing = samples.small_text(seed)
+  plain = samples.small_text(seed)
+  (drawing, flag) =
+    each((plain, ""), (samples.with_visits(plain, seed), ""), (plain, "--visit-all"))
+  var dungeon = samples.parsed(drawing)
+  if flag != "" { dungeon.require_all() }
   target = Int(amount % 8)
   with_dungeon(drawing, () => {
-    outcome = run_command("dungeon --target {target} --seed {seed}")
-    if model.solutions(samples.parsed(drawing)).is_empty() {
+    outcome = run_command("dungeon --target {target} --seed {seed} {flag}")
+    if model.solutions(dungeon).is_empty() {
       expect outcome.exit_code == 1 and outcome.stdout == ""
       return
     }
@@ -207,8 +327,22 @@ test "what's printed keeps every rule" (seed: u32, amount: u8) with scenarios {
     expect outcome.exit_code == 0
     (old_text, some(new_text)) =
       outcome.stdout.cut_text("== New") else panic("a section is missing")
-    new_miss = (playtest.check_section(drawing, new_text).backtracking - target).abs()
-    if not old_text.contains("None of its shuffles") {
+    reading = playtest.check_section(drawing, new_text)
+    for room in dungeon.required {
+      expect room == dungeon.start or reading.entered.has(dungeon.rooms[room])
+    }
+
+    new_miss = (reading.backtracking - target).abs()
+    if old_text.contains("cuts off") {
+      key_rooms = playtest.check_keys(drawing, old_text)
+      reached = model.reachable(
+        dungeon,
+        dungeon.keys.map(key => dungeon.rooms.find(key_rooms[key.name]).map(at => RoomId(at))),
+      )
+
+      missed = dungeon.required.filter(room => not reached.has(room))
+      expect old_text.contains("rooms: {missed.map(room => dungeon.rooms[room]).join(", ")}\n\n")
+    } else if not old_text.contains("None of its shuffles") {
       expect new_miss <= (playtest.check_section(drawing, old_text).backtracking - target).abs()
     }
   })

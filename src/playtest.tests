@@ -18,7 +18,7 @@ fn lines_under(section: Str, heading: Str) -> List<Text> {
 }
 
 // Checks the list of keys, and returns each one's room.
-fn check_keys(drawing: Str, section: Str) -> Map<Text, Text> {
+pub fn check_keys(drawing: Str, section: Str) -> Map<Text, Text> {
   var rooms = Map<Text, Text>()
   for line in lines_under(section, "Keys") {
     [key, "in", room, ..] = line.words().list() else continue
@@ -88,12 +88,14 @@ pub fn check_section(drawing: Str, section: Str) -> Reading {
   check_marks(drawing, section, key_rooms)
   doors = statements(drawing, "door")
   goal = statements(drawing, "goal")[0][0]
+  named = Set.of(statements(drawing, "visit").map(visit => Text(visit[0])))
   var here = Text(statements(drawing, "start")[0][0]), held = Set<Text>(), unlocked = Set<Int>()
   var visited = Set.of([here]), entered = List<Text>(), backtracking = 0
   for number, line in lines_under(section, "Walkthrough") {
     expect line.starts_with(if number == 0 { "start in " } else { "{number}." })
     var key_used: Str? = none
-    for action in (line.cut('.').1 else line).split(',') {
+    actions = (line.cut('.').1 else line).replace(" (required)", "")
+    for action in actions.split(',') {
       match action.words().list() {
         ["start", "in", room] => expect entered.is_empty() and room == here
         ["unlock", "the", key, "door"] => {
@@ -117,11 +119,14 @@ pub fn check_section(drawing: Str, section: Str) -> Reading {
       }
     }
 
+    is_marked = named.has(here) and not line.contains("back to ")
+    expect line.count("(required)") == Int(is_marked)
+    expect line.contains(" {here} (required)") == is_marked
     expect entered.size == number and key_used is none
     expect key_rooms.all((key, room) => held.has(key) == visited.has(room))
   }
 
-  expect here == goal
+  expect here == goal and visited.has_all(named)
   expect section.contains("Backtracking: {backtracking} of {entered.size} step")
   Reading { key_rooms, entered, backtracking }
 }

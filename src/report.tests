@@ -98,9 +98,8 @@ test "every key that's out of reach is marked, but not one beyond the goal" {
 }
 
 // Follows a section by the drawing's text, and compares its route with the model's.
-fn check_printed(drawing: Str, target: Int, section: Str) {
+fn check_printed(drawing: Str, dungeon: Dungeon, target: Int, section: Str) {
   reading = playtest.check_section(drawing, section)
-  dungeon = samples.parsed(drawing)
   key_rooms = dungeon.keys.map(key => {
     RoomId(dungeon.rooms.find(reading.key_rooms[key.name]) else panic("no such room"))
   })
@@ -115,16 +114,19 @@ fn check_printed(drawing: Str, target: Int, section: Str) {
 }
 
 test "both methods' keys, marks and walkthroughs are true to the drawing" {
+  (has_visits, visits_all) = (each(false, true), each(false, true))
   var with_several_marks = 0
   for seed in 0..200 {
-    for drawing in [samples.small_text(u32(seed)), samples.tangled_text(u32(seed))] {
-      dungeon = samples.parsed(drawing)
+    for plain in [samples.small_text(u32(seed)), samples.tangled_text(u32(seed))] {
+      drawing = if has_visits { samples.with_visits(plain, u32(seed)) } else { plain }
+      var dungeon = samples.parsed(drawing)
+      if visits_all { dungeon.require_all() }
       target = seed % 8
       compared = comparison.compare(dungeon, target, u32(seed), 30) catch _ { continue }
       (old_text, some(new_text)) =
         text(dungeon, target, compared).cut_text("== New") else panic("a section is missing")
-      check_printed(drawing, target, new_text)
-      if compared.shuffled.plan() is not none { check_printed(drawing, target, old_text) }
+      check_printed(drawing, dungeon, target, new_text)
+      if compared.shuffled.plan() is not none { check_printed(drawing, dungeon, target, old_text) }
       if old_text.count("(out of reach)") > 1 { with_several_marks += 1 }
     }
   }
