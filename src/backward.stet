@@ -117,7 +117,14 @@ fn find_order(dungeon: Dungeon, keys: [KeyId], chests: [ChestId], edit tester: T
     chests_reached = chests.count(chest => verdict.reached[Int(dungeon.chests[chest])])
     untried = if chests_reached > order.keys.size {
       next = next_keys(dungeon, keys, order.keys, verdict)
-      key_choice.best_last(dungeon, next, order.keys, chests_reached - order.keys.size)
+      is_goal_shut = missed_room(dungeon, verdict.reached) is not none
+      key_choice.best_last(
+        dungeon,
+        next,
+        order.keys,
+        chests_reached - order.keys.size,
+        is_goal_shut,
+      )
     } else {
       []
     }

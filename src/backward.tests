@@ -97,8 +97,46 @@ test "with loops, pins and shared keys, placing leaves most tests for exchanging
   expect revised > 0  // The search had to back out of dead ends.
 }
 
+test "required rooms cost no extra tests in such dungeons without loops, pins or shared keys" {
+  chance = each(0.1, 0.5, 1.0)
+  for number in 0..200 {
+    seed = u32(number)
+    plain = samples.branching_text(seed, 12 + number % 49, tangle: 0.0)
+    (plan, tests) = placed(samples.with_early_visits(plain, seed, chance))
+    expect tests <= plan.placement.chests.size + 3
+  }
+}
+
+test "a few required rooms rarely cost extra tests with loops, pins and shared keys" {
+  var revised = 0
+  for number in 0..200 {
+    seed = u32(number)
+    plain = samples.branching_text(seed, 20 + number % 41, tangle: 0.15)
+    text = samples.with_early_visits(plain, seed, 0.1)
+    (plan, tests) = placed(text)
+    dungeon = samples.parsed(text)
+    expect model.can_finish(dungeon, plan.placement.rooms(dungeon))
+    if tests > dungeon.loose_keys().size + 3 { revised += 1 }
+  }
+
+  expect revised < 20
+}
+
+// Each vault would repay its three keys, but there are only chests for the crypt's and the goal's.
+test "a detour that can't be afforded doesn't hold up a required room" {
+  var text = samples.corridor(1) + "door r0 crypt bone\nvisit crypt\nchest r0\nchest r0\n"
+  for (from, vault) in [("crypt", "a"), ("r0", "b")] {
+    text.add("door {from} {vault}1 {vault}1\ndoor {vault}1 {vault}2 {vault}2\n")
+    text.add("door {vault}2 {vault}3 {vault}3\n" + "chest {vault}3\n".repeat(4))
+  }
+
+  (plan, tests) = placed(text)
+  expect plan.out_of_reach.size == 6 and tests == 2 + 3
+}
+
 test "with a chest in each room, it takes a test for each key and three more" (seed: u32) {
-  (plan, tests) = placed(samples.winding_text(seed, 40))
+  plain = samples.winding_text(seed, 40)
+  (plan, tests) = placed(samples.with_early_visits(plain, seed, each(0.0, 0.2, 1.0)))
   expect tests == plan.placement.chests.size + 3 and plan.out_of_reach.is_empty()
 }
 

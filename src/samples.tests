@@ -141,6 +141,19 @@ pub fn with_visits(text: Str, seed: u32) -> Text {
   longer
 }
 
+// Requires some of the rooms that are numbered below the goal. A branching dungeon can still be
+// finished then.
+pub fn with_early_visits(text: Str, seed: u32, chance: F64) -> Text {
+  var rng = random.stream(seed, 3), longer = Text(text)
+  dungeon = parsed(text)
+  goal = dungeon.rooms[dungeon.goal].trim_prefix("r").to_int() else panic("rooms are numbered")
+  for room in 0..goal {
+    if rng.chance(chance) { longer.add("visit r{room}\n") }
+  }
+
+  longer
+}
+
 pub fn parsed(text: Str) -> Dungeon {
   dungeon_file.parse(text) catch _ { panic("a sample has a mistake") }
 }
