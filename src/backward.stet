@@ -71,7 +71,10 @@ fn search(dungeon: Dungeon, edit tester: Tester) -> Plan? {
     fail Impossible.too_few_chests
   }
 
-  if missed_room(dungeon, dungeon.before_goal()) is some(room) {
+  before_goal = dungeon.before_goal()
+  if missed_room(dungeon, before_goal) is some(room) {
+    // The goal stays shut, so no key leads out of these rooms.
+    proof is_blocked(dungeon, keys, before_goal)
     fail Impossible.beyond_goal(dungeon.rooms[room])
   }
 

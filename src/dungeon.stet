@@ -1,5 +1,6 @@
 // A dungeon as a student drew it, before any key is placed.
 import graph
+import ./reach { is_in }
 
 pub type RoomId = index of Dungeon.rooms
 pub type KeyId = index of Dungeon.keys
@@ -12,11 +13,11 @@ pub type Dungeon {
   pub readonly doors: Doors,
   pub readonly start: RoomId,
   pub readonly goal: RoomId,
-  pub readonly visits: List<RoomId>,  // The rooms that `visit` lines name.
-  // The rooms to enter before the goal, in the order of `rooms`.
-  pub readonly required: List<RoomId>,
+  pub readonly visits: List<RoomId>,    // The rooms that `visit` lines name.
+  pub readonly required: List<RoomId>,  // Those to enter before the goal, in the order of `rooms`.
 }
   claim pins_are_apart(@keys, @chests.size)
+  claim every room in @visits { @required.has(room) }
 
 // Each pinned key has a chest of its own.
 pub spec fn pins_are_apart(keys: [DoorKey], chest_count: Int) -> Bool {
@@ -38,28 +39,58 @@ pub fn Dungeon.new(
 ) -> Dungeon {
   proved require pins_are_apart(keys, chests.size)
 
-  required = Set.of(visits).keys().sorted()
+  required = each_in_order(visits)
   Dungeon { doors: Doors(drawn, rooms.size), rooms, keys, chests, start, goal, visits, required }
 }
 
 // Says for each room whether it can be reached with all doors unlocked but the goal's room shut.
 // The other rooms are the goal, unless the player starts there, and those beyond it.
 pub fn Dungeon.before_goal(self) -> List<Bool> {
+  claim is_in(result, @start) and every door in @doors.drawn {
+    if not door.touches(@goal) { is_in(result, door.from) == is_in(result, door.to) }
+  }
+
   found = graph.reachable([@start], from => {
     @doors.out_of(from).filter(door => not door.touches(@goal)).map(door => door.to)
   })
 
+  prove every door: Door {
+    if found.has(door.from) and is_among(door, @doors.drawn) and not door.touches(@goal) {
+      found.has(door.to)
+    }
+  }
+
   var region = List.filled(@rooms.size, false)
-  for room in found { region[Int(room)] = true }
+  for room in found {
+    invariant every other: RoomId {
+      is_in(region, other) == (found.has(other) and not _rest.has(other))
+    }
+
+    region[Int(room)] = true
+  }
+
+  prove every room: RoomId { is_in(region, room) == found.has(room) }
+  prove every door in @doors.drawn {
+    is_among(door, @doors.drawn) and is_among(door.reversed(), @doors.drawn)
+  }
+
   region
 }
 
 // Also requires every room but the goal and those beyond it.
 pub fn Dungeon.require_all(edit self) {
-  var is_required = @before_goal()
-  is_required[Int(@goal)] = false
-  for room in @required { is_required[Int(room)] = true }
-  @required = List.filled_by(@rooms.size, at => RoomId(at)).filter(room => is_required[Int(room)])
+  var required = copy @required
+  for at, is_before in @before_goal() {
+    if is_before and RoomId(at) != @goal { required.push(RoomId(at)) }
+  }
+
+  @required = each_in_order(required)
+}
+
+fn each_in_order(rooms: [RoomId]) -> List<RoomId> {
+  claim every room: RoomId { result.has(room) == rooms.has(room) }
+
+  Set.of(rooms).keys().sorted()
 }
 
 // A key opens every door that names it, and isn't used up. One that has no pin is called loose.

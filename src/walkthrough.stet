@@ -123,8 +123,8 @@ pub proof fn skips_no_required_room(dungeon: Dungeon, key_rooms: [RoomId], walk:
   require walk.solves(dungeon, key_rooms)
   claim every room in dungeon.required {
     room == dungeon.start or any at, step in walk.steps {
-      step.to == room and every earlier in walk.steps[..at + 1] {
-        earlier.from != dungeon.goal and earlier.to != dungeon.goal
+      step.to == room and every so_far in walk.steps[..at + 1] {
+        so_far.from != dungeon.goal and so_far.to != dungeon.goal
       }
     }
   }
@@ -162,6 +162,7 @@ pub fn cut_off_rooms(dungeon: Dungeon, key_rooms: [RoomId]) -> List<RoomId> {
 
   if dungeon.required.is_empty() { return [] }  // This only saves a walk.
   player = explore(dungeon, key_rooms)
+  proof enters_only_what_it_can(dungeon, key_rooms, player.steps)
   dungeon.required.filter(room => not player.visited[Int(room)])
 }
 
@@ -169,6 +170,7 @@ pub fn cut_off_rooms(dungeon: Dungeon, key_rooms: [RoomId]) -> List<RoomId> {
 fn explore(dungeon: Dungeon, key_rooms: [RoomId]) -> Player {
   claim result.has_played_fair(dungeon, key_rooms)
   claim heads_for_nearest(dungeon, key_rooms, result.steps)
+  claim result.has_missed_nothing(dungeon, key_rooms)
 
   var is_wanted = List.filled(dungeon.rooms.size, false)
   for room in key_rooms + dungeon.required { is_wanted[Int(room)] = true }
@@ -183,11 +185,12 @@ fn explore(dungeon: Dungeon, key_rooms: [RoomId]) -> Player {
     // Each pass adds one leg, by a shortest route.
     invariant heads_for_nearest(dungeon, key_rooms, player.steps)
 
-    route = player.route_to_nearest(dungeon, key_rooms, is_wanted) else break
+    route = player.route_to_nearest(dungeon, key_rooms, is_wanted) else return player
     proof add_leg(dungeon, key_rooms, player.steps, route)
     player.follow(dungeon, key_rooms, route)
   }
 
+  proof is_done(player, dungeon, key_rooms)
   player
 }
 
@@ -201,6 +204,13 @@ spec fn Player.has_played_fair(self, dungeon: Dungeon, key_rooms: [RoomId]) -> B
     and every room: RoomId {
       @has_been_in(room) == has_visited(dungeon.start, @steps, room)
     }
+}
+
+// The player has been in the goal and in each required room, unless no player could get there.
+spec fn Player.has_missed_nothing(self, dungeon: Dungeon, key_rooms: [RoomId]) -> Bool {
+  (@here == dungeon.goal or not can_finish(dungeon, key_rooms)) and every room in dungeon.required {
+    @has_been_in(room) or not can_enter(dungeon, key_rooms, room)
+  }
 }
 
 spec fn Player.has_been_in(self, room: RoomId) -> Bool { @visited.get(Int(room)) == true }
@@ -249,7 +259,7 @@ fn Player.route_to_nearest(
 
   proved require is_wanted.size == dungeon.rooms.size and Int(@here) < dungeon.rooms.size
   claim if result is some(route) { is_shortest_leg(dungeon, key_rooms, @steps, route) }
-  claim if result is none { not can_finish(dungeon, key_rooms) }
+  claim if result is none { @has_missed_nothing(dungeon, key_rooms) }
   claim if result is some(route) {
     is_route(@here, route) and every door in route { @may_use(dungeon, key_rooms, door) }
   }

@@ -10,6 +10,28 @@ proof fn stays_inside(dungeon: Dungeon, key_rooms: [RoomId], steps: [Door], regi
   }
 }
 
+proof fn enters_only_what_it_can(dungeon: Dungeon, key_rooms: [RoomId], steps: [Door]) {
+  require is_legal(dungeon, key_rooms, steps)
+  claim every region: List<Bool> {
+    if confines(region, dungeon, none_left_out(key_rooms)) {
+      every step in steps { is_in(region, step.to) }
+    }
+  } by {
+    stays_inside(dungeon, key_rooms, steps, region)
+  }
+}
+
+// A player in the goal's room has been in every required room, or else began there and is shut in.
+proof fn is_done(player: Player, dungeon: Dungeon, key_rooms: [RoomId]) {
+  require player.has_played_fair(dungeon, key_rooms), player.here == dungeon.goal
+  claim player.has_missed_nothing(dungeon, key_rooms)
+
+  if not has_visited_required(dungeon, player.steps) {
+    prove player.steps.is_empty()
+    prove confines(player.visited, dungeon, none_left_out(key_rooms))
+  }
+}
+
 // The doors that a player has come through are still open, so they can always walk back.
 proof fn can_walk_back(dungeon: Dungeon, key_rooms: [RoomId], steps: [Door], region: [Bool]) {
   require is_legal(dungeon, key_rooms, steps), is_in(region, room_after(dungeon.start, steps))
@@ -179,12 +201,13 @@ spec fn Search.entered(self, door: Door, tried: [Door]) -> Search {
 proof fn is_stuck(search: Search) {
   require search.has_tried_all(), search.queue.is_empty()
   require search.entered_by.size == search.dungeon.rooms.size
-  claim not can_finish(search.dungeon, search.key_rooms)
+  claim search.player.has_missed_nothing(search.dungeon, search.key_rooms)
 
   Search { player, dungeon, key_rooms, entered_by, .. } = search
   region = entered_by.map(entry => entry is not none).with_item_at(Int(player.here), true)
   prove every room: RoomId { is_in(region, room) == search.has_found(room) }
   can_walk_back(dungeon, key_rooms, player.steps, region)
+  prove confines(region, dungeon, none_left_out(key_rooms))
 }
 
 // No stop is nearer than the first one that comes to the front of the queue.
