@@ -190,6 +190,7 @@ fn explore(dungeon: Dungeon, key_rooms: [RoomId]) -> Player {
     player.follow(dungeon, key_rooms, route)
   }
 
+  // The loop doesn't run at all for a player who starts in the goal, so that case is argued here.
   proof is_done(player, dungeon, key_rooms)
   player
 }

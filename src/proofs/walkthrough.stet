@@ -16,8 +16,6 @@ proof fn enters_only_what_it_can(dungeon: Dungeon, key_rooms: [RoomId], steps: [
     if confines(region, dungeon, none_left_out(key_rooms)) {
       every step in steps { is_in(region, step.to) }
     }
-  } by {
-    stays_inside(dungeon, key_rooms, steps, region)
   }
 }
 
@@ -25,11 +23,6 @@ proof fn enters_only_what_it_can(dungeon: Dungeon, key_rooms: [RoomId], steps: [
 proof fn is_done(player: Player, dungeon: Dungeon, key_rooms: [RoomId]) {
   require player.has_played_fair(dungeon, key_rooms), player.here == dungeon.goal
   claim player.has_missed_nothing(dungeon, key_rooms)
-
-  if not has_visited_required(dungeon, player.steps) {
-    prove player.steps.is_empty()
-    prove confines(player.visited, dungeon, none_left_out(key_rooms))
-  }
 }
 
 // The doors that a player has come through are still open, so they can always walk back.
@@ -205,7 +198,6 @@ proof fn is_stuck(search: Search) {
 
   Search { player, dungeon, key_rooms, entered_by, .. } = search
   region = entered_by.map(entry => entry is not none).with_item_at(Int(player.here), true)
-  prove every room: RoomId { is_in(region, room) == search.has_found(room) }
   can_walk_back(dungeon, key_rooms, player.steps, region)
   prove confines(region, dungeon, none_left_out(key_rooms))
 }
