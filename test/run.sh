@@ -36,3 +36,13 @@ awk 'BEGIN {
 }' > hoard
 timeout 30 "$PROGRAM" hoard --target 5 > out
 expect_text 'Tests: 2003 (2003 to place, 0 to exchange)'
+
+# The player has to see all of the thousand rooms, and the old shuffle cuts many of them off.
+"$PROGRAM" branching --target 300 --visit-all --max-tests 1000 > out
+expect_text 'Its placement cuts off required rooms: '
+expect_text 'Tests: 1000 (336 to place, 664 to exchange)'
+[ "$(grep -c 'go to ' out)" = 999 ]
+
+# Requiring the whole corridor still leaves just enough tests.
+"$PROGRAM" corridor --target 0 --visit-all > out
+expect_text 'Tests: 10000 (10000 to place, 0 to exchange)'
