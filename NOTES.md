@@ -15,7 +15,7 @@ None.
 
 ## Other rules
 - If two rooms are equally near, the player takes the way whose door comes first in the file.
-- A key that the goal doesn't need may be out of reach, and the output marks it.
+- A key that neither the goal nor a required room needs may be out of reach, and the output marks it.
 - No exchange puts more keys out of reach, even if that would come closer to the target.
 - The walkthrough ends on entering the goal, but a key in or beyond the goal's room still counts as in reach.
 - Exchanging stops when the target is met with every key in reach, when the tests run out, or after a long run with no gain. It isn't tried if the chests are all in one room. A missed target isn't an error.
@@ -23,7 +23,7 @@ None.
 - If only the old method runs out of tests, the output says so, and the new result is printed.
 - Placing and exchanging keep every required room in reach before the goal, even if that misses the target.
 - An old placement that cuts off required rooms isn't shuffled again, and the search never carries on from it. The rooms are listed in the order that the doors first name them. If the new method has run out of tests too, the exit code is 3.
-- A refusal names one required room that's beyond the goal, or else one that pinned keys cut off: the first that the doors name. A `visit` line for a room beyond the goal is refused with `--visit-all` too.
+- Unless there are more keys than chests, a refusal names a required room that's beyond the goal, or else one that pinned keys cut off, if there is one. Of several, it's the first that the doors name. A `visit` line for a room beyond the goal is refused with `--visit-all` too.
 - If there are no keys, or all are pinned, required rooms don't change the counts of tests.
 - An impossible dungeon gets exit 3, and not 1, if the tests run out before the search has ruled out every placement.
 - The same file, options and seed always give the same output.

@@ -43,7 +43,7 @@ That prints the following, shortened here.
 
 `--seed N` gives other placements. `--max-tests N` limits each method's tests, to 10,000 by default.
 
-It exits with 1 if it finds that no placement can finish the dungeon, and with 2 for a mistake in the options or the file, or output that can't be written. It exits with 3 if both methods ran out of tests before finding any placement. That dungeon may be impossible too, so look for too few chests before its locked doors, and try a higher `--max-tests`.
+It exits with 1 if it finds that no placement can finish the dungeon, and with 2 for a mistake in the options or the file, or output that can't be written. It exits with 3 if the new method ran out of tests, and neither found a placement that finishes. That dungeon may be impossible too, so look for too few chests before its locked doors, and try a higher `--max-tests`.
 
 ## The dungeon file
 Lines may come in any order, and a name is one word. See examples/castle.txt.
@@ -55,35 +55,66 @@ Lines may come in any order, and a name is one word. See examples/castle.txt.
 | `start ROOM`, `goal ROOM` | Where the player begins and ends. |
 | `chest ROOM` | A place for one key. Repeat it for more. With no such line, every room but the goal has one. |
 | `pin KEY ROOM` | Fixes a key in a room. It doesn't use up a chest. |
+| `visit ROOM` | Makes a room required. Repeat it for more. It can't name the goal. |
 
 A `#` begins a comment only at the start of a line or after any kind of space, and invisible marks count for nothing. The rest of that line is ignored, with any further `#`, so `door hall cell #red` is an unlocked door. A name can't hold `#`. One inside a word or at its end, as in `cell#1` or `gold#`, is a mistake, and the message gives the line's number and the word.
+
+## Rooms that the player must visit
+A low target is met by skipping most of a dungeon. To make the player fight the boss in the castle's crypt, add this line to the file.
+
+    visit crypt
+
+With `--target 0 --seed 2`, that prints the following, shortened here.
+
+    == Old method: shuffle until solvable ==
+    Tests: 1
+    Its placement cuts off required rooms: crypt
+    ...
+    == New method: place backward, then exchange ==
+    Tests: 2628 (7 to place, 2621 to exchange)
+    Backtracking: 4 of 12 steps, 4 over the target of 0
+    ...
+       5.  go to jail, take the iron key, take the silver key
+       6.  unlock the bone door, go to crypt (required)
+       7.  back to jail
+    ...
+
+Until the player has entered every required room, the goal's room is shut, so they can't pass through it or take a key there. They head for the nearest key that they lack or required room that they haven't entered, and after that they play as usual. The start counts as visited at once, and backtracking is counted over the whole walk.
+
+`--visit-all` also requires every room but the goal and those beyond it. A room is **beyond the goal** if every route to it from the start passes through the goal's room, even with all doors unlocked. If the start is the goal, all the others are beyond it. Only the rooms that `visit` lines name are marked "(required)".
+
+    tmp/main examples/castle.txt --target 0 --visit-all
+
+A placement **finishes** the dungeon only if the player can enter every required room and then the goal. The new method keeps to that, even if it misses the target. If a required room is beyond the goal, or pinned keys cut it off, the program names it and exits with 1.
+
+The old method knows nothing of required rooms, so it deals the keys as it would without them. If that cuts some off, as it does above, they're listed, and the placement doesn't count as a successful one.
 
 ## What's proved, checked and tested
 The proofs begin with the dungeon as it was read, and end with the results that are handed over to be printed. They don't look inside the C code, or show that a run ends and never panics.
 
 These are **proved,** whatever the C module answers:
-- Each walkthrough goes from the start through the dungeon's doors, passes a locked door only after visiting its key's room, and ends on first entering the goal. Its backtracking is counted exactly.
-- The player always takes a shortest open route to a key that they lack, or to the goal, and gets stuck only if the placement can't be finished at all.
+- Each walkthrough goes from the start through the dungeon's doors, passes a locked door only after visiting its key's room, enters every required room before the goal, and ends on first entering the goal. Its backtracking is counted exactly.
+- The player always takes a shortest open route to a key that they lack, a required room that they haven't entered or the goal, and gets stuck only if the placement can't be finished at all.
 - Placing keys backward and exchanging them leave each one in exactly one chest of its own, and never move a pinned key.
-- The new result is never further from the target than a successful old placement. That placement is the C shuffle's own, for your seed and limit.
-- The program says that it ran out of tests only if the new method used them all, and neither method found a placement.
+- The new result is never further from the target than a successful old placement. That placement is the C shuffle's own, for your seed and limit. It's set aside only if it doesn't finish the dungeon, and then the rooms listed are exactly the required ones that no player could enter before the goal.
+- The program says that it ran out of tests only if the new method used them all, and neither method found a placement that finishes.
 - The new method's counts add up to its calls of the C tester, are split where placing ended, and keep to the limit. Each try at exchanging uses a test. The old method's count is the one that the C shuffle gave.
 - Given an answer from the tester, a key is listed as out of reach exactly if that answer leaves out its room. That the right answer is used, and the list is carried through to the output, is only tested.
 
-These are **proved if the C tester answers truly,** about the goal and about which rooms a player can reach:
+These are **proved if the C tester answers truly,** about the goal and about which rooms a player can reach. The new method gives it the dungeon with an extra lock on the goal, which the required rooms open, and these also assume that src/goal_lock.stet builds that correctly:
 - The backward search's placement can be finished, and filling it never runs out of chests.
-- A dungeon is called impossible only if no placement finishes it, however many keys it has. The old shuffle isn't run then, but it couldn't have succeeded. So the program never refuses a dungeon, or gives up on it, if the old shuffle would have found a placement.
+- A dungeon is called impossible only if no placement finishes it, however many keys it has. The old shuffle isn't run then, but it couldn't have succeeded. So the program never refuses a dungeon, or gives up on it, if the old shuffle would have found a placement that finishes.
 
 These are **checked on every run,** and the program stops if one fails:
 - The C shuffle's placement has each key exactly once, with the pinned keys in place.
-- A placement that the C tester passed can really be walked, and the tester passes the backward placement. Nothing checks its other answers as it runs, so a faulty tester could still cause a wrong refusal or a wrong "(out of reach)".
+- A placement that the C tester passed can really be walked, unless it's an old one that cuts off required rooms, and the tester passes the backward placement. Nothing checks its other answers as it runs, so a faulty tester could still cause a wrong refusal or a wrong "(out of reach)".
 
 These are **only tested:**
-- The C module and the code that passes it the dungeon and the keys' rooms. The tester is compared with a model, and the shuffle's count with the lowest limit that it succeeds with.
-- Reading the file, the exit codes, and which reason a refusal gives. A test puts a `#` at every position of random files, and checks that it begins a comment or is refused, as the rule above says.
-- Wording the results. A test follows what's printed for hundreds of dungeons by the file's text alone, and checks each step, "unlock", "take" and mark. Others check the printed counts of tests.
+- The C module and the code that passes it the dungeon, the lock on the goal and the keys' rooms. The tester is compared with a model, with and without required rooms, and the shuffle's count with the lowest limit that it succeeds with.
+- Reading the file, which rooms `--visit-all` adds, the exit codes, and which reason and room a refusal gives. A test puts a `#` at every position of random files, and checks that it begins a comment or is refused, as the rule above says.
+- Wording the results. A test follows what's printed for hundreds of dungeons by the file's text alone, and checks each step, "unlock", "take" and mark. Others check the printed counts of tests, and the order of the rooms that are cut off.
 - Which of two equally short routes the player takes. A model has to take the same doors.
-- That placing needs few tests. If there are no loops, pins or keys for several doors, a dungeon that can be finished takes at most one for each key and three more. Others rarely take many more, but can use them all, and then the result is the old placement if there is one.
+- That placing needs few tests. If there are no loops, pins or keys for several doors, and no required rooms, a dungeon that can be finished takes at most one for each key and three more. So does one with a chest in every room, whatever is required, and so did hundreds of the first kind that were given required rooms. Others rarely take many more, but can use them all, and then the result is the old placement if that finishes. That's likeliest if there are loops, most rooms are required and no chest is spare.
 - That exchanges get as close to the target as any placement with every key in reach, by trying every placement of small dungeons. The exchanges are random, so they can miss the closest one.
 
 The claims stand at the top of the functions that they're about, and `stet prove --list-claims` lists them. src/reach.stet defines "can be finished", `has_been_right` in src/tester.stet is what's assumed of the tester, and the longer arguments are in src/proofs/.

@@ -11,7 +11,7 @@ pub type Target = Int where it >= 0, "can't be negative"
 pub data Plan {
   placement: Placement,
   walkthrough: Walkthrough,
-  out_of_reach: List<KeyId>,  // No player could get these keys, but the goal doesn't need them.
+  out_of_reach: List<KeyId>,  // No player could get these keys, but finishing doesn't need them.
 }
 
 pub spec fn Plan.is_sound(self, dungeon: Dungeon) -> Bool {
