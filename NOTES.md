@@ -1,7 +1,7 @@
 # Notes
 
 ## Open questions
-None.
+- Should `--empty-start` apply to the old method too? The ticket names only the new one. But an old placement with a key in the start could be closer to the target than any without, and then rules 4 and 9 couldn't both hold. So the old shuffle isn't given the start's chests either, and its results may differ from those without the option.
 
 ## Rules that must always hold
 1. My walkthrough goes from the start to the goal through doors that I drew, and opens each door only after collecting its key.
@@ -9,9 +9,10 @@ None.
 3. A key that I pinned never moves.
 4. The result is never further from my target than an old placement that lets the player visit every required room and then the goal.
 5. The backtracking and the tests that I'm shown are the true counts.
-6. I'm told that my dungeon can't be finished only if no placement lets the player visit every required room and then the goal.
+6. I'm told that my dungeon can't be finished only if no placement lets the player visit every required room and then the goal. With `--empty-start`, only placements with an empty start count, so the option never refuses a dungeon that can be finished with one.
 7. A `#` never cuts a word short without my being told.
 8. My walkthrough enters every required room before it first enters the goal.
+9. With `--empty-start`, my result has no key in the start room.
 
 ## Other rules
 - If two rooms are equally near, the player takes the way whose door comes first in the file.
@@ -24,6 +25,7 @@ None.
 - Placing and exchanging keep every required room in reach before the goal, even if that misses the target.
 - An old placement that cuts off required rooms isn't shuffled again, and the search never carries on from it. The rooms are listed in the order that the doors first name them. If the new method has run out of tests too, the exit code is 3.
 - Unless there are more keys than chests, a refusal names a required room that's beyond the goal, or else one that pinned keys cut off, if there is one. Of several, it's the first that the doors name. A `visit` line for a room beyond the goal is refused with `--visit-all` too.
+- With `--empty-start`, a key that's pinned in the start can neither move nor stay, so that's exit 1, whatever the limit on tests. This reason comes before all the others, and of several such keys, it names the first that the doors name.
 - If there are no keys, or all are pinned, required rooms don't change the counts of tests.
 - An impossible dungeon gets exit 3, and not 1, if the tests run out before the search has ruled out every placement.
 - The same file, options and seed always give the same output.
