@@ -87,6 +87,24 @@ pub fn Dungeon.require_all(edit self) {
   @required = each_in_order(required)
 }
 
+pub fn Dungeon.is_pinned_in_start(self, key: DoorKey) -> Bool {
+  key.pin is some(chest) and @chests.get(Int(chest)) == @start
+}
+
+// The other chests keep their order, and the pins follow them to their new numbers.
+pub fn Dungeon.without_start_chests(self) -> Dungeon {
+  proved require every key in @keys { not @is_pinned_in_start(key) }
+
+  var chests = List<RoomId>(), new_ids = List<ChestId>()
+  for room in @chests {
+    new_ids.push(ChestId(chests.size))
+    if room != @start { chests.push(room) }
+  }
+
+  keys = @keys.map(key => DoorKey { ..key, pin: key.pin.map(chest => new_ids[Int(chest)]) })
+  Dungeon { ..self, keys, chests }
+}
+
 fn each_in_order(rooms: [RoomId]) -> List<RoomId> {
   claim every room: RoomId { result.has(room) == rooms.has(room) }
 

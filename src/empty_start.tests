@@ -1,0 +1,38 @@
+import ./dungeon { ChestId, RoomId }
+import ./model
+import ./samples
+
+const hall = "start a\ngoal z\ndoor a b\ndoor b c red\ndoor c z gold\n"
+
+fn chests_left(text: Str) -> Text {
+  cleared = clear(samples.parsed(text))
+  cleared.chests.map(room => cleared.rooms[room]).join(" ")
+}
+
+test "the start loses all of its chests, and no other room gains one" {
+  expect chests_left(hall) == "b c"
+  expect chests_left("{hall}chest a\nchest c\nchest a\nchest b\nchest c") == "c b c"
+  expect chests_left("{hall}chest a") == ""
+  expect chests_left("start a\ngoal a\ndoor a b\nchest a\nchest b") == "b"
+}
+
+test "a pinned key keeps its room and its own chest" {
+  expect clear(samples.parsed("{hall}chest a\nchest a\nchest b\npin gold c\npin red b"))
+    == samples.parsed("{hall}chest b\npin gold c\npin red b")
+}
+
+test "a key that's pinned in the start is named" {
+  expect chests_left("{hall}pin red b\npin gold a") fails Impossible.pinned_in_start("gold")
+  expect chests_left("{hall}pin gold a\npin red a") fails Impossible.pinned_in_start("red")
+}
+
+// Each key's room, in every placement that finishes.
+fn solved_rooms(dungeon: Dungeon) -> List<List<RoomId>> {
+  model.solutions(dungeon).map(chests => chests.map(chest => dungeon.chests[chest]))
+}
+
+test "the solutions that are left are just those with an empty start" (seed: u32) {
+  drawn = each(samples.small(seed), samples.small_with_visits(seed))
+  wanted = solved_rooms(drawn).filter(rooms => not rooms.has(drawn.start))
+  expect (solved_rooms(clear(drawn)) catch Impossible(_) { [] }) == wanted
+}
