@@ -102,7 +102,7 @@ pub fn Dungeon.without_start_chests(self) -> Dungeon {
   }
 
   keys = @keys.map(key => DoorKey { ..key, pin: key.pin.map(chest => new_ids[Int(chest)]) })
-  Dungeon { ..self, keys, chests }
+  Dungeon { ..copy self, keys, chests }
 }
 
 fn each_in_order(rooms: [RoomId]) -> List<RoomId> {

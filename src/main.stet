@@ -1,4 +1,4 @@
-// keys FILE --target STEPS [--visit-all] [--seed N] [--max-tests N]
+// keys FILE --target STEPS [--visit-all] [--empty-start] [--seed N] [--max-tests N]
 //
 // Places the keys in a dungeon by the old method and the new one, and prints both results.
 import cli
@@ -7,6 +7,7 @@ import system
 import ./backward
 import ./comparison
 import ./dungeon_file
+import ./empty_start
 import ./plan { Target }
 import ./report
 import ./tester { OutOfTests, TestLimit }
@@ -16,6 +17,7 @@ data Options {
   file: cli.File,
   target: Target,                 // how many steps should lead back into a room already seen
   visit_all: Bool,                // require every room but the goal and those beyond it
+  empty_start: Bool,              // put no key in the start room, even if that misses the target
   seed: u32 = 1,                  // change this for different placements
   max_tests: TestLimit = 10_000,  // the most tests that each method may use
 }
@@ -27,9 +29,13 @@ const out_of_tests_advice =
   "neither method found a placement within the limit on tests, and the dungeon may be impossible. "
     + "Look for too few chests before the locked doors, and try a higher --max-tests"
 
+const empty_start_advice =
+  ". With --empty-start, the start room can't hold a key, and its chests don't count"
+
 fn run(options: Options) {
   var dungeon = dungeon_file.parse(io.read_text(options.file.path()))
   if options.visit_all { dungeon.require_all() }
+  if options.empty_start { dungeon = empty_start.clear(dungeon) }
   compared = comparison.compare(dungeon, options.target, options.seed, options.max_tests)
   results = report.text(dungeon, options.target, compared)
   io.with_stdout(add => add(results))
@@ -42,12 +48,13 @@ fn report_error(exit_code: u8, message: Str) -> u8 {
 fn main() -> u8 {
   options = cli.read<Options>("keys") catch e { return cli.report(e) }
   run(options) catch failure {
+    advice = if options.empty_start { empty_start_advice } else { "" }
     return match failure {
       io.Error(error) => report_error(2, "{error}")
       dungeon_file.Mistake(mistake) => report_error(2, "{mistake}")
       backward.Impossible(why) =>
-        report_error(1, "no placement can finish this dungeon: {why.reason()}")
-      OutOfTests(_) => report_error(3, out_of_tests_advice)
+        report_error(1, "no placement can finish this dungeon: {why.reason()}{advice}")
+      OutOfTests(_) => report_error(3, out_of_tests_advice + advice)
     }
   }
 

@@ -21,11 +21,11 @@ fn out_of_tests() -> CommandResult {
   failure(3, "{cause}, and the dungeon may be impossible. {advice}")
 }
 
-// What's printed for a dungeon that has no loose keys.
-fn from_both(plan: Str) -> CommandResult {
+// What's printed if both methods find this plan at once. With no loose keys, placing takes 3 tests.
+fn from_both(plan: Str, placing: Int = 3) -> CommandResult {
   stdout = "== Old method: shuffle until solvable ==\nTests: 1\n{plan}\n\n"
     + "== New method: place backward, then exchange ==\n"
-    + "Tests: 3 (3 to place, 0 to exchange)\n{plan}\n"
+    + "Tests: {placing} ({placing} to place, 0 to exchange)\n{plan}\n"
   CommandResult { exit_code: 0, stdout }
 }
 
@@ -248,6 +248,184 @@ test "an old placement that cuts off a room is never the result" with scenarios 
     expect run_command("dungeon --target 0 --seed 2 --max-tests {each(1..=3)}") == out_of_tests()
     expect run_command("dungeon --target 0 --seed 2 --max-tests 4").stdout
       .contains("(4 to place, 0 to exchange)\nBacktracking: 1 of 3 steps, 1 over the target of 0\n")
+  })
+}
+
+const gate_and_shed = "start gate\ngoal throne\ndoor gate shed\ndoor gate throne red\n"
+
+test "--empty-start moves the key from the player's feet, though that misses the target"
+    with scenarios {
+  in_shed = """
+    Backtracking: 1 of 3 steps, 1 over the target of 0
+
+    Keys:
+      red  in shed
+
+    Walkthrough:
+          start in gate
+      1.  go to shed, take the red key
+      2.  back to gate
+      3.  unlock the red door, go to throne
+    """
+
+  in_gate = """
+    == New method: place backward, then exchange ==
+    Tests: 5 (4 to place, 1 to exchange)
+    Backtracking: 0 of 1 step, on target
+
+    Keys:
+      red  in gate
+
+    Walkthrough:
+          start in gate, take the red key
+      1.  unlock the red door, go to throne
+    """
+
+  with_dungeon(gate_and_shed, () => {
+    expect run_command("dungeon --target 0 --seed 2 --empty-start")
+      == from_both(in_shed, placing: 4)
+
+    stdout = "== Old method: shuffle until solvable ==\nTests: 1\n{in_shed}\n\n{in_gate}\n"
+    expect run_command("dungeon --target 0 --seed 2") == CommandResult { exit_code: 0, stdout }
+  })
+}
+
+test "--empty-start passes over every chest line for the start" with scenarios {
+  dungeon = """
+    start gate
+    goal throne
+    door gate yard
+    door yard shed
+    door gate tower red
+    door tower throne gold
+    chest gate
+    chest gate
+    chest shed
+    chest tower
+    """
+
+  plan = """
+    Backtracking: 2 of 6 steps, on target
+
+    Keys:
+      red   in shed
+      gold  in tower
+
+    Walkthrough:
+          start in gate
+      1.  go to yard
+      2.  go to shed, take the red key
+      3.  back to yard
+      4.  back to gate
+      5.  unlock the red door, go to tower, take the gold key
+      6.  unlock the gold door, go to throne
+    """
+
+  with_dungeon(dungeon, () => {
+    expect run_command("dungeon --target 2 --seed 6 --empty-start") == from_both(plan, placing: 5)
+  })
+}
+
+test "--empty-start works with pins and required rooms" with scenarios {
+  dungeon = """
+    start gate
+    goal throne
+    door gate shed
+    door gate crypt red
+    door gate throne gold
+    pin gold crypt
+    chest gate
+    chest shed
+    visit gate
+    visit crypt
+    """
+
+  plan = """
+    Backtracking: 2 of 5 steps, 2 over the target of 0
+
+    Keys:
+      red   in shed
+      gold  in crypt  (pinned)
+
+    Walkthrough:
+          start in gate (required)
+      1.  go to shed, take the red key
+      2.  back to gate
+      3.  unlock the red door, go to crypt (required), take the gold key
+      4.  back to gate
+      5.  unlock the gold door, go to throne
+    """
+
+  with_dungeon(dungeon, () => {
+    expect run_command("dungeon --target 0 --seed 2 --empty-start") == from_both(plan, placing: 4)
+  })
+}
+
+test "--empty-start accepts a start that has no chest" with scenarios {
+  dungeon = """
+    start gate
+    goal throne
+    door gate hall
+    door hall throne red
+    chest hall
+    """
+
+  plan = """
+    Backtracking: 0 of 2 steps, on target
+
+    Keys:
+      red  in hall
+
+    Walkthrough:
+          start in gate
+      1.  go to hall, take the red key
+      2.  unlock the red door, go to throne
+    """
+
+  with_dungeon(dungeon, () => {
+    expect run_command("dungeon --target 0 --seed 1 --empty-start") == from_both(plan, placing: 4)
+  })
+}
+
+// The same failure, as it's worded with --empty-start.
+fn with_empty_start(plain: CommandResult) -> CommandResult {
+  advice = "With --empty-start, the start room can't hold a key, and its chests don't count"
+  CommandResult { ..plain, stderr: "{plain.stderr.trim_end()}. {advice}\n" }
+}
+
+test "a dungeon that needs a key in the start exits with 1, and names --empty-start"
+    with scenarios {
+  (lines, reason) = each(
+    (
+      "door gate hall red\ndoor hall throne\n",
+      "too few of its chests come before the locked doors",
+    ),
+    ("door gate hall\ndoor hall throne red\nchest gate\n", "it has more keys than chests"),
+    (
+      "door gate hall\ndoor hall throne red\npin red gate\n",
+      "the red key is pinned in the start room",
+    ),
+  )
+
+  with_dungeon("start gate\ngoal throne\n{lines}", () => {
+    expect run_command("dungeon --target 0").exit_code == 0
+    expect run_command("dungeon --target 0 --empty-start")
+      == with_empty_start(failure(1, "no placement can finish this dungeon: {reason}"))
+  })
+}
+
+test "running out of tests names --empty-start, but a mistake doesn't" with scenarios {
+  doors = "door gate shed\ndoor gate hall red\ndoor hall tower blue\ndoor tower throne gold\n"
+  with_dungeon("start gate\ngoal throne\n{doors}", () => {
+    expect run_command("dungeon --target 0 --seed 3 --max-tests 1 --empty-start")
+      == with_empty_start(out_of_tests())
+    expect run_command("x -t 0 --empty-start") == failure(2, "\"x\": no such file or folder")
+  })
+}
+
+test "--help explains --empty-start" with scenarios {
+  with_dungeon("", () => {
+    expect run_command("--help").stdout.contains("--empty-start       put no key in the start room")
   })
 }
 
