@@ -387,6 +387,34 @@ test "--empty-start accepts a start that has no chest" with scenarios {
   })
 }
 
+// With seed 1 and no option, the old shuffle meets the target by putting the key in the gate.
+test "--empty-start keeps the old shuffle out of the start, so the result can build on it"
+    with scenarios {
+  with_dungeon(gate_and_shed, () => {
+    options = "--target 0 --seed 1 --max-tests {each(1, 10_000)}"
+    expect run_command("dungeon {options}").stdout.count("red  in gate") == 2
+    expect run_command("dungeon {options} --empty-start").stdout.count("red  in shed") == 2
+  })
+}
+
+test "--empty-start prints what a file with no chest in the start does" (seed: u32) with scenarios {
+  doors = samples.winding_text(seed, 15)
+  var chests = ""
+  for room in 1..14 { chests.add("chest r{room}\n") }
+  drawing = each(doors, "{doors}chest r0\n{chests}chest r0\n")
+  options = "--target 3 --seed {seed} --max-tests {each(5, 100)}"
+  scenarios.run(
+    main,
+    autostart: false,
+    files: [("drawn", drawing), ("listed", doors + chests)],
+    () => {
+      listed = run_command("listed {options}")
+      expect run_command("drawn {options} --empty-start")
+        == if listed.exit_code == 0 { listed } else { with_empty_start(listed) }
+    },
+  )
+}
+
 // The same failure, as it's worded with --empty-start.
 fn with_empty_start(plain: CommandResult) -> CommandResult {
   advice = "With --empty-start, the start room can't hold a key, and its chests don't count"
@@ -492,13 +520,18 @@ test "what's printed keeps every rule" (seed: u32, amount: u8) with scenarios {
   plain = samples.small_text(seed)
   (drawing, flag) =
     each((plain, ""), (samples.with_visits(plain, seed), ""), (plain, "--visit-all"))
+  start_flag = each("", "--empty-start")
   var dungeon = samples.parsed(drawing)
   if flag != "" { dungeon.require_all() }
+  solutions = model.solutions(dungeon).filter(
+    chests => start_flag == "" or chests.all(chest => dungeon.chests[chest] != dungeon.start)
+  )
   target = Int(amount % 8)
   with_dungeon(drawing, () => {
-    outcome = run_command("dungeon --target {target} --seed {seed} {flag}")
-    if model.solutions(dungeon).is_empty() {
+    outcome = run_command("dungeon --target {target} --seed {seed} {flag} {start_flag}")
+    if solutions.is_empty() {
       expect outcome.exit_code == 1 and outcome.stdout == ""
+      expect outcome.stderr.contains("--empty-start") == (start_flag != "")
       return
     }
 
@@ -508,6 +541,10 @@ test "what's printed keeps every rule" (seed: u32, amount: u8) with scenarios {
     reading = playtest.check_section(drawing, new_text)
     for room in dungeon.required {
       expect room == dungeon.start or reading.entered.has(dungeon.rooms[room])
+    }
+
+    if start_flag != "" {
+      expect not reading.key_rooms.values().has(dungeon.rooms[dungeon.start])
     }
 
     new_miss = (reading.backtracking - target).abs()

@@ -46,3 +46,19 @@ expect_text 'Tests: 1000 (336 to place, 664 to exchange)'
 # Requiring the whole corridor still leaves just enough tests.
 "$PROGRAM" corridor --target 0 --visit-all > out
 expect_text 'Tests: 10000 (10000 to place, 0 to exchange)'
+
+# With an empty start, the corridor needs a closet for its first key. Every other key is pinned.
+awk 'BEGIN {
+  print "door r0 closet"
+  for (room = 2; room <= 9997; room += 2) print "pin k" room, "r" room - 1
+}' | cat corridor - > closeted
+"$PROGRAM" closeted --target 1 --empty-start --max-tests 5002 > out
+expect_text 'Tests: 5002 (5002 to place, 0 to exchange)'
+expect_text 'go to closet, take the k1 key'
+grep -q 'start in r0$' out
+
+# The hall's two thousand chests are the only ones.
+status=0
+"$PROGRAM" hoard --target 5 --empty-start 2> out || status=$?
+[ "$status" = 1 ]
+expect_text 'it has more keys than chests. With --empty-start'
