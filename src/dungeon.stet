@@ -94,15 +94,54 @@ pub fn Dungeon.is_pinned_in_start(self, key: DoorKey) -> Bool {
 // The other chests keep their order, and the pins follow them to their new numbers.
 pub fn Dungeon.without_start_chests(self) -> Dungeon {
   proved require every key in @keys { not @is_pinned_in_start(key) }
+  claim result.has_layout_of(self)
+  claim result.chests == @chests.filter(room => room != @start)
+  claim result.is_renumbered_from(self)
 
   var chests = List<RoomId>(), new_ids = List<ChestId>()
-  for room in @chests {
+  for done, room in @chests {
+    invariant chests == @chests[..done].filter(other => other != @start)
+    invariant new_ids.size == done and chests.size == @kept_before(done)
+    invariant every at, id in new_ids {
+      Int(id) == @kept_before(at)
+        and if @chests[at] != @start { chests.get(Int(id)) == @chests[at] }
+    }
+
     new_ids.push(ChestId(chests.size))
     if room != @start { chests.push(room) }
   }
 
   keys = @keys.map(key => DoorKey { ..key, pin: key.pin.map(chest => new_ids[Int(chest)]) })
   Dungeon { ..copy self, keys, chests }
+}
+
+// They differ only in their chests and keys.
+pub spec fn Dungeon.has_layout_of(self, other: Dungeon) -> Bool {
+  @rooms == other.rooms
+    and @doors.drawn == other.doors.drawn
+    and @start == other.start
+    and @goal == other.goal
+    and @visits == other.visits
+    and @required == other.required
+}
+
+// The number that a chest gets once the start's are gone.
+pub spec fn Dungeon.kept_before(self, chest: Int) -> Int {
+  @chests.first_items(max(chest, 0)).count(room => room != @start)
+}
+
+// The chests outside the start are in the same rooms under their new numbers, with the same pins.
+pub spec fn Dungeon.is_renumbered_from(self, drawn: Dungeon) -> Bool {
+  @keys.size == drawn.keys.size
+    and (every at, room in drawn.chests {
+      if room != drawn.start { @chests.get(drawn.kept_before(at)) == room }
+    })
+    and every at, key in drawn.keys {
+      @keys[at].name == key.name and match key.pin {
+        some(chest) => @keys[at].pin is some(pin) and Int(pin) == drawn.kept_before(Int(chest))
+        none => @keys[at].pin is none
+      }
+    }
 }
 
 fn each_in_order(rooms: [RoomId]) -> List<RoomId> {

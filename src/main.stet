@@ -10,7 +10,7 @@ import ./dungeon_file
 import ./empty_start
 import ./plan { Target }
 import ./report
-import ./tester { OutOfTests, TestLimit }
+import ./tester { OutOfTests, TestLimit, has_been_right }
 
 // Places the keys in a dungeon so that the player backtracks about as much as you ask.
 data Options {
@@ -33,6 +33,19 @@ const empty_start_advice =
   ". With --empty-start, the start room can't hold a key, and its chests don't count"
 
 fn run(options: Options) {
+  // **With --empty-start, the result has no key in the start room.**
+  claim before report.text(dungeon, _, compared) {
+    if options.empty_start {
+      empty_start.holds_for(compared.searched.plan.placement, dungeon)
+    }
+  }
+
+  // **The option never makes it refuse a dungeon that can be finished with an empty start.**
+  claim every empty_start.clear(drawn) failed _ { empty_start.is_ruled_out(drawn) }
+  claim every empty_start.clear(drawn) returned cleared {
+    if fails backward.Impossible and has_been_right(cleared) { empty_start.is_ruled_out(drawn) }
+  }
+
   var dungeon = dungeon_file.parse(io.read_text(options.file.path()))
   if options.visit_all { dungeon.require_all() }
   if options.empty_start { dungeon = empty_start.clear(dungeon) }
