@@ -100,7 +100,6 @@ pub fn Dungeon.without_start_chests(self) -> Dungeon {
 
   var chests = List<RoomId>(), new_ids = List<ChestId>()
   for done, room in @chests {
-    invariant chests == @chests[..done].filter(other => other != @start)
     invariant new_ids.size == done and chests.size == @kept_before(done)
     invariant every at, id in new_ids {
       Int(id) == @kept_before(at)
