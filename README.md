@@ -89,6 +89,25 @@ A placement **finishes** the dungeon only if the player can enter every required
 
 The old method knows nothing of required rooms, so it deals the keys as it would without them. If that cuts some off, as it does above, they're listed, and the placement doesn't count as a successful one.
 
+## Starting with empty hands
+A low target is often met by leaving a key at the player's feet. With `--target 0 --seed 3`, the castle's new walkthrough begins `start in gate, take the brass key`. `--empty-start` keeps every key out of the start room, even if that misses the target.
+
+    tmp/main examples/castle.txt --target 0 --seed 3 --empty-start
+
+That prints the following, shortened here.
+
+    == New method: place backward, then exchange ==
+    Tests: 46 (7 to place, 39 to exchange)
+    Backtracking: 0 of 4 steps, on target
+    ...
+          start in gate
+      1.  go to yard, take the gold key
+    ...
+
+Both methods work as though the start had no chest, so the old placement may change too. That goes for the start's default chest, and for any that `chest` lines give it, though those lines aren't a mistake. No other room gains one, so if your only `chest` line names the start, there's nowhere to put a key. It works together with `visit` and `--visit-all`.
+
+If no placement with an empty start finishes the dungeon, the program exits with 1, or with 3 if the tests run out first, and the message mentions `--empty-start`. A pinned key never moves, so one that's pinned in the start gives exit 1 too, and the message names it.
+
 ## What's proved, checked and tested
 The proofs begin with the dungeon as it was read, and end with the results that are handed over to be printed. They don't look inside the C code, or show that a run ends and never panics.
 
@@ -97,6 +116,7 @@ These are **proved,** whatever the C module answers:
 - The player always takes a shortest open route to a key that they lack, a required room that they haven't entered or the goal, and gets stuck only if the placement can't be finished at all.
 - Placing keys backward and exchanging them leave each one in exactly one chest of its own, and never move a pinned key.
 - The new result is never further from the target than a successful old placement. That placement is the C shuffle's own, for your seed and limit. It's set aside only if it doesn't finish the dungeon, and then the rooms listed are exactly the required ones that no player could enter before the goal.
+- With `--empty-start`, the result has no key in the start room. The dungeon loses just the start's chests, and each pinned key keeps its room. The rest of these proofs are then about the dungeon that's left.
 - The program says that it ran out of tests only if the new method used them all, and neither method found a placement that finishes.
 - The new method's counts add up to its calls of the C tester, are split where placing ended, and keep to the limit. Each try at exchanging uses a test. The old method's count is the one that the C shuffle gave.
 - Given an answer from the tester, a key is listed as out of reach exactly if that answer leaves out its room. That the right answer is used, and the list is carried through to the output, is only tested.
@@ -104,6 +124,7 @@ These are **proved,** whatever the C module answers:
 These are **proved if the C tester answers truly,** about the goal and about which rooms a player can reach. The new method gives it the dungeon with an extra lock on the goal, which the required rooms open, and these also assume that src/goal_lock.stet builds that correctly:
 - The backward search's placement can be finished, and filling it never runs out of chests.
 - A dungeon is called impossible only if no placement finishes it, however many keys it has. The old shuffle isn't run then, but it couldn't have succeeded. So the program never refuses a dungeon, or gives up on it, if the old shuffle would have found a placement that finishes.
+- With `--empty-start`, a dungeon is called impossible only if no placement with an empty start finishes it as you drew it.
 
 These are **checked on every run,** and the program stops if one fails:
 - The C shuffle's placement has each key exactly once, with the pinned keys in place.
@@ -111,7 +132,7 @@ These are **checked on every run,** and the program stops if one fails:
 
 These are **only tested:**
 - The C module and the code that passes it the dungeon, the lock on the goal and the keys' rooms. The tester is compared with a model, with and without required rooms, and the shuffle's count with the lowest limit that it succeeds with.
-- Reading the file, which rooms `--visit-all` adds, the exit codes, and which reason and room a refusal gives. A test puts a `#` at every position of random files, and checks that it begins a comment or is refused, as the rule above says.
+- Reading the file, which rooms `--visit-all` adds, the exit codes, which reason, room or key a refusal gives, and the mention of `--empty-start`. A test puts a `#` at every position of random files, and checks that it begins a comment or is refused, as the rule above says.
 - Wording the results. A test follows what's printed for hundreds of dungeons by the file's text alone, and checks each step, "unlock", "take" and mark. Others check the printed counts of tests, and the order of the rooms that are cut off.
 - Which of two equally short routes the player takes. A model has to take the same doors.
 - That placing needs few tests. If there are no loops, pins or keys for several doors, and no required rooms, a dungeon that can be finished takes at most one for each key and three more. So does one with a chest in every room, whatever is required, and so did hundreds of the first kind that were given required rooms. Others rarely take many more, but can use them all, and then the result is the old placement if that finishes. That's likeliest if there are loops, most rooms are required and no chest is spare.
