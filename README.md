@@ -109,33 +109,37 @@ Both methods work as though the start had no chest, so the old placement may cha
 If no placement with an empty start finishes the dungeon, the program exits with 1, or with 3 if the tests run out first, and the message mentions `--empty-start`. A pinned key never moves, so one that's pinned in the start gives exit 1 too, and the message names it.
 
 ## What's proved, checked and tested
-The proofs begin with the dungeon as it was read, and end with the results that are handed over to be printed. They don't look inside the C code, or show that a run ends and never panics.
+The proofs are about the dungeon and options that the two methods are given, and the results that are handed over to be printed. They don't look inside the C code, or show that a run ends and never panics. Nor do they promise a result: a dungeon that can be finished may still use up the tests, and get exit 3.
 
 These are **proved,** whatever the C module answers:
 - Each walkthrough goes from the start through the dungeon's doors, passes a locked door only after visiting its key's room, enters every required room before the goal, and ends on first entering the goal. Its backtracking is counted exactly.
-- The player always takes a shortest open route to a key that they lack, a required room that they haven't entered or the goal, and gets stuck only if the placement can't be finished at all.
+- The player always takes a shortest open route to whichever is nearest: a key that they lack, a required room that they haven't entered or the goal. They get stuck only if the placement can't be finished at all.
 - Placing keys backward and exchanging them leave each one in exactly one chest of its own, and never move a pinned key.
 - The new result is never further from the target than a successful old placement. That placement is the C shuffle's own, for your seed and limit. It's set aside only if it doesn't finish the dungeon, and then the rooms listed are exactly the required ones that no player could enter before the goal.
-- With `--empty-start`, the result has no key in the start room. The dungeon loses just the start's chests, and each pinned key keeps its room. The rest of these proofs are then about the dungeon that's left.
+- With `--empty-start`, the new result has no key in the start room. Taking away the start's chests leaves the other chests, the doors and the pins as they were, and the other proofs are then about the dungeon that's left.
 - The program says that it ran out of tests only if the new method used them all, and neither method found a placement that finishes.
 - The new method's counts add up to its calls of the C tester, are split where placing ended, and keep to the limit. Each try at exchanging uses a test. The old method's count is the one that the C shuffle gave.
-- Given an answer from the tester, a key is listed as out of reach exactly if that answer leaves out its room. That the right answer is used, and the list is carried through to the output, is only tested.
+- A key is listed as out of reach exactly if the tester's answer leaves out its room. Using the right answer, and printing the list, are only tested. The tester carries on past the goal, so a key in or beyond the goal's room may have no mark, though the game ends before the player can use it.
 
-These are **proved if the C tester answers truly,** about the goal and about which rooms a player can reach. The new method gives it the dungeon with an extra lock on the goal, which the required rooms open, and these also assume that src/goal_lock.stet builds that correctly:
-- The backward search's placement can be finished, and filling it never runs out of chests.
-- A dungeon is called impossible only if no placement finishes it, however many keys it has. The old shuffle isn't run then, but it couldn't have succeeded. So the program never refuses a dungeon, or gives up on it, if the old shuffle would have found a placement that finishes.
+These are **proved if the C tester answers truly,** about the goal and about which rooms a player can reach. They also assume that src/goal_lock.stet is right. It tells the tester about required rooms, by adding a lock to the goal that they open.
+- The backward search gives a placement that finishes, unless it runs out of tests or calls the dungeon impossible.
+- A dungeon is called impossible (exit 1) only if no placement finishes it, however many keys it has.
+- The program never refuses a dungeon, or gives up on it, if the old shuffle would find a placement that finishes with your seed and limit.
 - With `--empty-start`, a dungeon is called impossible only if no placement with an empty start finishes it as you drew it.
 
 These are **checked on every run,** and the program stops if one fails:
 - The C shuffle's placement has each key exactly once, with the pinned keys in place.
-- A placement that the C tester passed can really be walked, unless it's an old one that cuts off required rooms, and the tester passes the backward placement. Nothing checks its other answers as it runs, so a faulty tester could still cause a wrong refusal or a wrong "(out of reach)".
+- A placement that the C tester passed can really be walked, unless it's an old one that cuts off required rooms.
+- The tester passes the backward search's placement.
+
+Nothing checks the tester's other answers as it runs, so a faulty one could still cause a wrong refusal or a wrong "(out of reach)".
 
 These are **only tested:**
 - The C module and the code that passes it the dungeon, the lock on the goal and the keys' rooms. The tester is compared with a model, with and without required rooms, and the shuffle's count with the lowest limit that it succeeds with.
-- Reading the file, which rooms `--visit-all` adds, the exit codes, which reason, room or key a refusal gives, and the mention of `--empty-start`. A test puts a `#` at every position of random files, and checks that it begins a comment or is refused, as the rule above says.
+- Reading the file, passing your dungeon and options on to the two methods, which rooms `--visit-all` adds, the exit codes, which reason, room or key a refusal gives, and the mention of `--empty-start`. A test puts a `#` at every position of random files, and checks that it begins a comment or is refused, as the rule above says.
 - Wording the results. A test follows what's printed for hundreds of dungeons by the file's text alone, and checks each step, "unlock", "take" and mark. Others check the printed counts of tests, and the order of the rooms that are cut off.
 - Which of two equally short routes the player takes. A model has to take the same doors.
-- That placing needs few tests. If there are no loops, pins or keys for several doors, and no required rooms, a dungeon that can be finished takes at most one for each key and three more. So does one with a chest in every room, whatever is required, and so did hundreds of the first kind that were given required rooms. Others rarely take many more, but can use them all, and then the result is the old placement if that finishes. That's likeliest if there are loops, most rooms are required and no chest is spare.
-- That exchanges get as close to the target as any placement with every key in reach, by trying every placement of small dungeons. The exchanges are random, so they can miss the closest one.
+- That placing needs few tests. A dungeon that can be finished takes at most one for each key and three more, if it has a chest in every room, or if it has no loops, pins, keys for several doors or required rooms. Required rooms alone cost no more in hundreds of tries. Other dungeons rarely take many more, but they can use every test if chests are scarce, even with a single pin. That's likeliest with loops and many required rooms. The result is then the old placement, or exit 3 if that doesn't finish.
+- That exchanges get as close to the target as any placement with every key in reach, by trying every placement of small dungeons. The exchanges are random, so they can miss the closest one, and another `--seed` may do better.
 
 The claims stand at the top of the functions that they're about, and `stet prove --list-claims` lists them. src/reach.stet defines "can be finished", `has_been_right` in src/tester.stet is what's assumed of the tester, and the longer arguments are in src/proofs/.
