@@ -1,7 +1,7 @@
 # Notes
 
 ## Open questions
-- Should `--empty-start` apply to the old method too? The ticket names only the new one. But an old placement with a key in the start could be closer to the target than any without, and then rules 4 and 9 couldn't both hold. So the old shuffle isn't given the start's chests either, and its results may differ from those without the option.
+None.
 
 ## Rules that must always hold
 1. My walkthrough goes from the start to the goal through doors that I drew, and opens each door only after collecting its key.
@@ -9,7 +9,7 @@
 3. A key that I pinned never moves.
 4. The result is never further from my target than an old placement that lets the player visit every required room and then the goal.
 5. The backtracking and the tests that I'm shown are the true counts.
-6. I'm told that my dungeon can't be finished only if no placement lets the player visit every required room and then the goal. With `--empty-start`, only placements with an empty start count, so the option never refuses a dungeon that can be finished with one.
+6. I'm told that my dungeon can't be finished only if no placement lets the player visit every required room and then the goal. With `--empty-start`, only placements with an empty start count, so the option never refuses a dungeon that can be finished with one. Running out of tests (exit 3) isn't a refusal.
 7. A `#` never cuts a word short without my being told.
 8. My walkthrough enters every required room before it first enters the goal.
 9. With `--empty-start`, my result has no key in the start room.
@@ -17,6 +17,7 @@
 ## Other rules
 - If two rooms are equally near, the player takes the way whose door comes first in the file.
 - A key that neither the goal nor a required room needs may be out of reach, and the output marks it.
+- Of two results, the one that's closer to the target is better. Keys out of reach only settle a tie.
 - No exchange puts more keys out of reach, even if that would come closer to the target.
 - The walkthrough ends on entering the goal, but a key in or beyond the goal's room still counts as in reach.
 - Exchanging stops when the target is met with every key in reach, when the tests run out, or after a long run with no gain. It isn't tried if the chests are all in one room. A missed target isn't an error.
