@@ -81,6 +81,60 @@ test "a # where a word could begin is a comment" with scenarios {
   with_dungeon(dungeon, () => { expect run_command("dungeon --target 1") == from_both(plan) })
 }
 
+const england = "\u{1f3f4}\u{e0067}\u{e0062}\u{e0065}\u{e006e}\u{e0067}\u{e007f}"
+const scotland = "\u{1f3f4}\u{e0067}\u{e0062}\u{e0073}\u{e0063}\u{e0074}\u{e007f}"
+const two_flags = "start a\ngoal c\ndoor a b {england}\ndoor b c {scotland}\n"
+
+test "the flags of England and Scotland are two keys" with scenarios {
+  plan = """
+    Backtracking: 0 of 2 steps, on target
+
+    Keys:
+      {england}  in a  (pinned)
+      {scotland}  in b  (pinned)
+
+    Walkthrough:
+          start in a, take the {england} key
+      1.  unlock the {england} door, go to b, take the {scotland} key
+      2.  unlock the {scotland} door, go to c
+    """
+
+  with_dungeon("{two_flags}pin {england} a\npin {scotland} b\n", () => {
+    expect run_command("dungeon --target 0") == from_both(plan)
+  })
+}
+
+test "two flags can't share a chest" with scenarios {
+  with_dungeon("{two_flags}chest a\n", () => {
+    expect run_command("dungeon --target 0")
+      == failure(1, "no placement can finish this dungeon: it has more keys than chests")
+  })
+}
+
+test "two flags are two rooms, and a tag after anything else counts for nothing" with scenarios {
+  dungeon = """
+    start {england}
+    goal out
+    door {england} {scotland} red
+    door {scotland}\u{200b} out red\u{e0067}
+    pin red {england}
+    """
+
+  plan = """
+    Backtracking: 0 of 2 steps, on target
+
+    Keys:
+      red  in {england}  (pinned)
+
+    Walkthrough:
+          start in {england}, take the red key
+      1.  unlock the red door, go to {scotland}
+      2.  unlock the red door, go to out
+    """
+
+  with_dungeon(dungeon, () => { expect run_command("dungeon --target 0") == from_both(plan) })
+}
+
 test "a wrong option exits with 2" with scenarios {
   with_dungeon(samples.castle, () => {
     for options in ["", "-t -1", "-t 1 --max-tests 0", "-t 1 --seed 4294967296"] {
