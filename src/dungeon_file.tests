@@ -156,3 +156,40 @@ test "names that look different stay apart, and are shown as they were first typ
   dungeon = parse(small + names.map(name => "door c {name} {name}\n").join(""))
   expect dungeon.rooms[3..] == names and dungeon.keys[1..].map(key => key.name) == names
 }
+
+const black_flag = '\u{1f3f4}'
+const seen: List<Char> = ['a', black_flag, '\u{1f3f3}']  // The last is the white flag.
+const tags: List<Char> = ['\u{e0020}', '\u{e0067}', '\u{e007f}']
+const other_marks: List<Char> = ['\u{200b}', '\u{fe0f}', '\u{e001f}', '\u{e0080}']
+
+// What can be seen counts, and so does a tag with only tags between it and a black flag.
+fn what_counts(name: [Char]) -> List<Char> {
+  var counted = List<Char>()
+  for at, char in name {
+    follows_flag = name[..at].last_where(earlier => not tags.has(earlier)) == black_flag
+    if seen.has(char) or (tags.has(char) and follows_flag) { counted.push(char) }
+  }
+
+  counted
+}
+
+test "two names are the same exactly if what counts in them is" {
+  var names = List<List<Char>>(), longest: List<List<Char>> = [[]]
+  for _ in 0..4 {
+    longest = longest.flat_map(name => (seen + tags + other_marks).map(char => name + [char]))
+    names.extend(longest)
+  }
+
+  var text = Text(small), numbers = Map<List<Char>, Int>()
+  for name in names {
+    typed = name.map(char => "{char}").join("")
+    text.add("door c x{typed} x{typed}\n")
+    _ = numbers.get_or_insert(what_counts(name), numbers.size)
+  }
+
+  // Rooms and keys are numbered as they're first named, after the three and the one in `small`.
+  for at, door in parse(text).doors.drawn[2..] {
+    number = numbers[what_counts(names[at])]
+    expect door.to == RoomId(3 + number) and door.key == KeyId(1 + number)
+  }
+}
