@@ -32,4 +32,4 @@ None.
 - The same file, options and seed always give the same output.
 - Names are case-sensitive, and can't hold control characters. A door can't join a room to itself.
 - A mark that changes the direction of text counts as a control character, and not as an invisible mark, so it's refused even just before a comment.
-- Any kind of space separates words. Names are the same if they differ only in how an accent was typed, or in invisible marks, and are shown as the first door to name them has them.
+- Any kind of space separates words. Names are the same if they differ only in how an accent was typed, or in invisible marks other than a flag's tags, and are shown as the first door to name them has them.

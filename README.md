@@ -59,6 +59,8 @@ Lines may come in any order, and a name is one word. See examples/castle.txt.
 
 A `#` begins a comment only at the start of a line or after any kind of space, and invisible marks count for nothing. The rest of that line is ignored, with any further `#`, so `door hall cell #red` is an unlocked door. A name can't hold `#`. One inside a word or at its end, as in `cell#1` or `gold#`, is a mistake, and the message gives the line's number and the word.
 
+Invisible marks don't tell two names apart, with one exception. An unbroken run of tag characters (U+E0020 to U+E007F) straight after the black flag (U+1F3F4) is part of a name, so the flags of England and Scotland are two names. A tag anywhere else counts for nothing, and so does every other invisible mark, even one that changes how an emoji is drawn.
+
 ## Rooms that the player must visit
 A low target is met by skipping most of a dungeon. To make the player fight the boss in the castle's crypt, add this line to the file.
 

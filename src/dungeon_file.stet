@@ -25,13 +25,19 @@ type Line { number: Int, keyword: Keyword, names: List<Str> }
 fn Line.mistake(self, message: Str) -> Mistake { Mistake { line: @number, message } }
 
 // Words that look the same have the same spelling, however their accents were typed, and whatever
-// invisible marks they hold.
+// invisible marks they hold. The tags straight after a black flag count, since they say whose flag
+// is shown.
 type Spelling = distinct Text
 
+const black_flag = '\u{1f3f4}'
+
+fn is_tag(char: Char) -> Bool { char is '\u{e0020}'..='\u{e007f}' }
+
 fn spelling(word: Str) -> Spelling {
-  var visible = ""
+  var visible = "", is_in_flag = false
   for char in word.chars {
-    if not unicode.is_default_ignorable(char) { visible.push_char(char) }
+    is_in_flag = char == black_flag or (is_in_flag and is_tag(char))
+    if is_in_flag or not unicode.is_default_ignorable(char) { visible.push_char(char) }
   }
 
   Spelling(unicode.nfc(visible))

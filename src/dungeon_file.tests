@@ -157,8 +157,7 @@ test "names that look different stay apart, and are shown as they were first typ
   expect dungeon.rooms[3..] == names and dungeon.keys[1..].map(key => key.name) == names
 }
 
-const black_flag = '\u{1f3f4}'
-const seen: List<Char> = ['a', black_flag, '\u{1f3f3}']  // The last is the white flag.
+const seen: List<Char> = ['a', '\u{1f3f4}', '\u{1f3f3}']  // These are the black and white flags.
 const tags: List<Char> = ['\u{e0020}', '\u{e0067}', '\u{e007f}']
 const other_marks: List<Char> = ['\u{200b}', '\u{fe0f}', '\u{e001f}', '\u{e0080}']
 
@@ -166,7 +165,7 @@ const other_marks: List<Char> = ['\u{200b}', '\u{fe0f}', '\u{e001f}', '\u{e0080}
 fn what_counts(name: [Char]) -> List<Char> {
   var counted = List<Char>()
   for at, char in name {
-    follows_flag = name[..at].last_where(earlier => not tags.has(earlier)) == black_flag
+    follows_flag = name[..at].last_where(earlier => not tags.has(earlier)) == '\u{1f3f4}'
     if seen.has(char) or (tags.has(char) and follows_flag) { counted.push(char) }
   }
 
