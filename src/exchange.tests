@@ -14,10 +14,7 @@ fn tuned(dungeon: Dungeon, target: Target, max_tests: Size = 10_000) -> (Plan, I
 fn possible_backtracking(dungeon: Dungeon) -> List<Size> {
   model.solutions(dungeon).filter_map(chests => {
     key_rooms = chests.map(chest => dungeon.chests[chest])
-    if not model.reachable(dungeon, key_rooms.map(room => some(room))).has_all(Set.of(key_rooms)) {
-      return none
-    }
-
+    if not model.out_of_reach(dungeon, key_rooms).is_empty() { return none }
     walkthrough.play(dungeon, key_rooms)?.backtracking
   })
 }
@@ -34,7 +31,9 @@ test "on small dungeons, it gets as close as trying every placement does" {
     target = seed % 6
     closest =
       possible_backtracking(dungeon).map(amount => (amount - target).abs()).min() else continue
-    expect tuned(dungeon, target).0.distance_from(target) <= closest
+    (plan, _) = tuned(dungeon, target)
+    expect plan.distance_from(target) <= closest
+    expect plan.out_of_reach == model.out_of_reach(dungeon, plan.placement.rooms(dungeon))
   }
 }
 

@@ -1,5 +1,5 @@
 // Slow and obvious versions of the rules. They call none of the code that they check.
-import ./dungeon { ChestId, Door, Dungeon, RoomId }
+import ./dungeon { ChestId, Door, Dungeon, KeyId, RoomId }
 
 // The goal's room is shut until the player has been in every required room.
 fn is_shut(dungeon: Dungeon, visited: Set<RoomId>, door: Door) -> Bool {
@@ -28,6 +28,24 @@ pub fn reachable(dungeon: Dungeon, key_rooms: [RoomId?]) -> Set<RoomId> {
 
 pub fn can_finish(dungeon: Dungeon, key_rooms: [RoomId]) -> Bool {
   has_finished(dungeon, reachable(dungeon, key_rooms.map(room => some(room))))
+}
+
+// The keys that aren't in the goal's room, and that a player who may never enter it can't get.
+pub fn out_of_reach(dungeon: Dungeon, key_rooms: [RoomId]) -> List<KeyId> {
+  var reached = Set.of([dungeon.start]), keys = List<KeyId>()
+  for _ in dungeon.rooms {
+    for door in open_doors(dungeon, key_rooms, reached) {
+      if reached.has(door.from) and not [door.from, door.to].has(dungeon.goal) {
+        reached.add(door.to)
+      }
+    }
+  }
+
+  for key, room in key_rooms {
+    if room != dungeon.goal and not reached.has(room) { keys.push(KeyId(key)) }
+  }
+
+  keys
 }
 
 // The rooms to which every route from the start passes through the goal's room, locked or not.

@@ -2,7 +2,7 @@
 import ./dungeon { Dungeon, KeyId, RoomId }
 import ./old_module { Verdict }
 import ./placement { Placement }
-import ./reach { is_in }
+import ./reach { are_out_of_reach }
 import ./walkthrough { Walkthrough }
 
 // The amount of backtracking that a student asks for, in steps.
@@ -15,7 +15,10 @@ pub data Plan {
 }
 
 pub spec fn Plan.is_sound(self, dungeon: Dungeon) -> Bool {
-  @placement.fits(dungeon) and @walkthrough.is_by_the_rules(dungeon, @placement.key_rooms(dungeon))
+  key_rooms = @placement.key_rooms(dungeon)
+  @placement.fits(dungeon)
+    and @walkthrough.is_by_the_rules(dungeon, key_rooms)
+    and are_out_of_reach(@out_of_reach, dungeon, key_rooms)
 }
 
 // Takes the tester's verdict on this placement, and returns none if it can't be finished.
@@ -23,9 +26,6 @@ pub fn Plan.of(dungeon: Dungeon, placement: Placement, verdict: Verdict) -> Plan
   proved require placement.fits(dungeon)
   claim (result is not none) == verdict.can_finish
   claim if result is some(plan) { plan.placement == placement and plan.is_sound(dungeon) }
-  claim if result is some(plan) {
-    are_out_of_reach(plan.out_of_reach, placement.key_rooms(dungeon), verdict)
-  }
 
   if not verdict.can_finish { return none }
   key_rooms = placement.rooms(dungeon)
@@ -35,15 +35,7 @@ pub fn Plan.of(dungeon: Dungeon, placement: Placement, verdict: Verdict) -> Plan
   Plan { placement, walkthrough: played, out_of_reach: keys_out_of_reach(key_rooms, verdict) }
 }
 
-pub spec fn are_out_of_reach(keys: [KeyId], key_rooms: [RoomId], verdict: Verdict) -> Bool {
-  every key, room in key_rooms {
-    keys.count(marked => Int(marked) == key) == Int(not is_in(verdict.reached, room))
-  }
-}
-
 pub fn keys_out_of_reach(key_rooms: [RoomId], verdict: Verdict) -> List<KeyId> {
-  claim are_out_of_reach(result, key_rooms, verdict)
-
   var out_of_reach = List<KeyId>()
   for key, room in key_rooms {
     invariant every marked in out_of_reach { Int(marked) < key }

@@ -17,7 +17,7 @@ fn lines_under(section: Str, heading: Str) -> List<Text> {
   below.cut_text("\n\n").0.trim().lines().map(line => Text(line.trim()))
 }
 
-// Checks the list of keys, and returns each one's room.
+// Checks the list of keys with its marks, and returns each one's room.
 pub fn check_keys(drawing: Str, section: Str) -> Map<Text, Text> {
   var rooms = Map<Text, Text>()
   for line in lines_under(section, "Keys") {
@@ -44,6 +44,7 @@ pub fn check_keys(drawing: Str, section: Str) -> Map<Text, Text> {
     expect rooms.values().count(other => other == room) <= free + pins.count(pin => pin[1] == room)
   }
 
+  check_marks(drawing, section, rooms)
   rooms
 }
 
@@ -55,18 +56,23 @@ fn open_door(doors: [List<Str>], from: Str, to: Str, held: Set<Text>) -> Int? {
   })
 }
 
-// The keys that a player could get, even by walking on past the goal.
+// The keys that a player could get by the time the game ends. They see all that they can first, and
+// take what's in the goal's room last.
 fn keys_in_reach(drawing: Str, key_rooms: Map<Text, Text>) -> Set<Text> {
-  doors = statements(drawing, "door")
-  var reached = Set.of([Text(statements(drawing, "start")[0][0])]), held = Set<Text>()
+  (start, goal) = (statements(drawing, "start")[0][0], statements(drawing, "goal")[0][0])
+  doors = statements(drawing, "door").filter(door => start != goal and not door[..2].has(goal))
+  var reached = Set.of([Text(start)]), held = Set<Text>()
   loop {
     held.extend(key_rooms.filter_map((key, room) => if reached.has(room) { key } else { none }))
     door = doors.first_where(door => {
       reached.has(door[0]) != reached.has(door[1]) and (door.size == 2 or held.has(door[2]))
-    }) else return held
+    }) else break
 
     reached.extend([Text(door[0]), Text(door[1])])
   }
+
+  held.extend(key_rooms.filter_map((key, room) => if room == goal { key } else { none }))
+  held
 }
 
 fn check_marks(drawing: Str, section: Str, key_rooms: Map<Text, Text>) {
@@ -85,7 +91,6 @@ pub data Reading { key_rooms: Map<Text, Text>, entered: List<Text>, backtracking
 // Checks one method's keys and walkthrough.
 pub fn check_section(drawing: Str, section: Str) -> Reading {
   key_rooms = check_keys(drawing, section)
-  check_marks(drawing, section, key_rooms)
   doors = statements(drawing, "door")
   goal = statements(drawing, "goal")[0][0]
   named = Set.of(statements(drawing, "visit").map(visit => Text(visit[0])))

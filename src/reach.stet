@@ -1,5 +1,5 @@
 // Where a player could ever get to, however they play. Only claims use this.
-import ./dungeon { Door, Dungeon, RoomId }
+import ./dungeon { Door, Dungeon, KeyId, RoomId, is_among }
 
 // A region says for each room whether it's inside.
 pub spec fn is_in(region: [Bool], room: RoomId) -> Bool { region.get(Int(room)) == true }
@@ -64,5 +64,43 @@ pub spec fn can_enter(dungeon: Dungeon, key_rooms: [RoomId], room: RoomId) -> Bo
 pub spec fn can_finish(dungeon: Dungeon, key_rooms: [RoomId]) -> Bool {
   every region: List<Bool> {
     if confines(region, dungeon, none_left_out(key_rooms)) { has_ending(region, dungeon) }
+  }
+}
+
+// The game ends in the goal's room, so nobody leaves it, or uses a key that they took there.
+pub spec fn opens_in_time(
+  region: [Bool],
+  dungeon: Dungeon,
+  key_rooms: [RoomId],
+  door: Door,
+) -> Bool {
+  is_in(region, door.from)
+    and door.from != dungeon.goal
+    and if door.key is some(key) {
+      key_rooms.get(Int(key)) is some(room) and is_in(region, room) and room != dungeon.goal
+    }
+}
+
+// The player starts in this region, and can't leave it before the game ends.
+pub spec fn confines_to_the_end(region: [Bool], dungeon: Dungeon, key_rooms: [RoomId]) -> Bool {
+  is_in(region, dungeon.start) and every door: Door {
+    if is_among(door, dungeon.doors.drawn) and opens_in_time(region, dungeon, key_rooms, door) {
+      is_in(region, door.to)
+    }
+  }
+}
+
+// Whether any player could enter a room by the time the game ends. Required rooms only put off the
+// ending, so they play no part.
+pub spec fn can_enter_in_time(dungeon: Dungeon, key_rooms: [RoomId], room: RoomId) -> Bool {
+  every region: List<Bool> {
+    if confines_to_the_end(region, dungeon, key_rooms) { is_in(region, room) }
+  }
+}
+
+// **A key is out of reach exactly if no player can collect it by the time the game ends.**
+pub spec fn are_out_of_reach(keys: [KeyId], dungeon: Dungeon, key_rooms: [RoomId]) -> Bool {
+  every key, room in key_rooms {
+    keys.count(marked => Int(marked) == key) == Int(not can_enter_in_time(dungeon, key_rooms, room))
   }
 }

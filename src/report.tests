@@ -71,7 +71,7 @@ test "a room that a visit line names is marked on its first entry, before its ke
     """)
 }
 
-test "every key that's out of reach is marked, but not one beyond the goal" {
+test "every key that's out of reach is marked, and so is one beyond the goal" {
   drawing = """
     start a
     goal z
@@ -90,7 +90,7 @@ test "every key that's out of reach is marked, but not one beyond the goal" {
   expect shown(drawing, 0).contains("""
     Keys:
       red   in vault  (pinned)        (out of reach)
-      blue  in yard   (pinned)
+      blue  in yard   (pinned)        (out of reach)
       jade  in crypt  (pinned)        (out of reach)
       gold  in pit    (out of reach)
 
@@ -127,6 +127,7 @@ test "both methods' keys, marks and walkthroughs are true to the drawing" {
         text(dungeon, target, compared).cut_text("== New") else panic("a section is missing")
       check_printed(drawing, dungeon, target, new_text)
       if compared.shuffled.plan() is not none { check_printed(drawing, dungeon, target, old_text) }
+      if compared.shuffled.outcome is :cut_off(_) { _ = playtest.check_keys(drawing, old_text) }
       if old_text.count("(out of reach)") > 1 { with_several_marks += 1 }
     }
   }

@@ -3,7 +3,7 @@ import ./dungeon { ChestId, Dungeon, KeyId, RoomId }
 import ./old_module { Deal, OldDungeon }
 import ./placement { Placement }
 import ./plan { Plan, keys_out_of_reach }
-import ./reach { can_enter, can_finish }
+import ./reach { are_out_of_reach, can_enter, can_finish }
 import ./tester { TestLimit }
 import ./walkthrough
 
@@ -17,12 +17,15 @@ pub fn Shuffled.plan(self) -> Plan? {
   if @outcome is :finished(plan) { plan } else { none }
 }
 
-// **An old placement is set aside only if it can't be finished,** and its list of rooms is exact.
+// **An old placement is set aside only if it can't be finished,** and its lists are exact.
 pub spec fn CutOff.is_sound(self, dungeon: Dungeon) -> Bool {
   key_rooms = @placement.key_rooms(dungeon)
-  @placement.fits(dungeon) and not can_finish(dungeon, key_rooms) and every room: RoomId {
-    @rooms.has(room) == (dungeon.required.has(room) and not can_enter(dungeon, key_rooms, room))
-  }
+  @placement.fits(dungeon)
+    and not can_finish(dungeon, key_rooms)
+    and are_out_of_reach(@out_of_reach, dungeon, key_rooms)
+    and every room: RoomId {
+      @rooms.has(room) == (dungeon.required.has(room) and not can_enter(dungeon, key_rooms, room))
+    }
 }
 
 pub spec fn Shuffled.is_sound(self, dungeon: Dungeon) -> Bool {
