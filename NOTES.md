@@ -1,7 +1,7 @@
 # Notes
 
 ## Open questions
-None.
+- Should a key in the goal's room be marked if an old placement cuts off a required room? The goal then stays shut, so nobody takes the key. But the ticket says that a key there has no mark, and the old method knows nothing of required rooms, so it isn't marked.
 
 ## Rules that must always hold
 1. My walkthrough goes from the start to the goal through doors that I drew, and opens each door only after collecting its key.
@@ -13,13 +13,13 @@ None.
 7. A `#` never cuts a word short without my being told.
 8. My walkthrough enters every required room before it first enters the goal.
 9. With `--empty-start`, my result has no key in the start room.
+10. A key is marked "(out of reach)" exactly if no player can collect it by the time the game ends.
 
 ## Other rules
 - If two rooms are equally near, the player takes the way whose door comes first in the file.
 - A key that neither the goal nor a required room needs may be out of reach, and the output marks it.
 - Of two results, the one that's closer to the target is better. Keys out of reach only settle a tie.
 - No exchange puts more keys out of reach, even if that would come closer to the target.
-- The walkthrough ends on entering the goal, but a key in or beyond the goal's room still counts as in reach.
 - Exchanging stops when the target is met with every key in reach, when the tests run out, or after a long run with no gain. It isn't tried if the chests are all in one room. A missed target isn't an error.
 - If the old placement is closer than the new search got, the search carries on from it with any tests that are left, and the output says so. The old method's tests aren't added to the new one's.
 - If only the old method runs out of tests, the output says so, and the new result is printed.

@@ -41,6 +41,8 @@ That prints the following, shortened here.
 
 **Backtracking** is the number of steps into a room that the player has already been in, which are the "back to" lines. The player always heads for the nearest key that they lack, or for the goal if that's nearer. A **test** is one run of the C tester.
 
+A key is marked **(out of reach)** if no player can enter its room without passing through the goal's room or using a key from it. A key in the goal's room itself is taken as the game ends, so it has no mark, but it opens nothing. Exchanging tries to bring keys into reach, and never puts more of them out of it, even to meet the target.
+
 `--seed N` gives other placements. `--max-tests N` limits each method's tests, to 10,000 by default.
 
 It exits with 1 if it finds that no placement can finish the dungeon, and with 2 for a mistake in the options or the file, or output that can't be written. It exits with 3 if the new method ran out of tests, and neither found a placement that finishes. That dungeon may be impossible too, so look for too few chests before its locked doors, and try a higher `--max-tests`.
@@ -121,7 +123,7 @@ These are **proved,** whatever the C module answers:
 - With `--empty-start`, the new result has no key in the start room. Taking away the start's chests leaves the other chests, the doors and the pins as they were, and the other proofs are then about the dungeon that's left.
 - The program says that it ran out of tests only if the new method used them all, and neither method found a placement that finishes.
 - The new method's counts add up to its calls of the C tester, are split where placing ended, and keep to the limit. Each try at exchanging uses a test. The old method's count is the one that the C shuffle gave.
-- A key is listed as out of reach exactly if the tester's answer leaves out its room. Using the right answer, and printing the list, are only tested. The tester carries on past the goal, so a key in or beyond the goal's room may have no mark, though the game ends before the player can use it.
+- Each method lists a key as out of reach exactly if no player can enter its room without leaving the goal's room or using a key from it. Exchanging never ends with more of those keys than it began with. Printing the list is only tested.
 
 These are **proved if the C tester answers truly,** about the goal and about which rooms a player can reach. They also assume that src/goal_lock.stet is right. It tells the tester about required rooms, by adding a lock to the goal that they open.
 - The backward search gives a placement that finishes, unless it runs out of tests or calls the dungeon impossible.
@@ -134,7 +136,7 @@ These are **checked on every run,** and the program stops if one fails:
 - A placement that the C tester passed can really be walked, unless it's an old one that cuts off required rooms.
 - The tester passes the backward search's placement.
 
-Nothing checks the tester's other answers as it runs, so a faulty one could still cause a wrong refusal or a wrong "(out of reach)".
+Nothing checks the tester's other answers as it runs, so a faulty one could still cause a wrong refusal.
 
 These are **only tested:**
 - The C module and the code that passes it the dungeon, the lock on the goal and the keys' rooms. The tester is compared with a model, with and without required rooms, and the shuffle's count with the lowest limit that it succeeds with.

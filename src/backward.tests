@@ -136,8 +136,14 @@ test "a detour that can't be afforded doesn't hold up a required room" {
 
 test "with a chest in each room, it takes a test for each key and three more" (seed: u32) {
   plain = samples.winding_text(seed, 40)
-  (plan, tests) = placed(samples.with_early_visits(plain, seed, each(0.0, 0.2, 1.0)))
-  expect tests == plan.placement.chests.size + 3 and plan.out_of_reach.is_empty()
+  text = samples.with_early_visits(plain, seed, each(0.0, 0.2, 1.0))
+  (plan, tests) = placed(text)
+  expect tests == plan.placement.chests.size + 3
+
+  // No key is locked away. One may still lie past the goal, until exchanging brings it back.
+  dungeon = samples.parsed(text)
+  key_rooms = plan.placement.rooms(dungeon)
+  expect model.reachable(dungeon, key_rooms.map(room => some(room))).has_all(Set.of(key_rooms))
 }
 
 test "a corridor gets the only placement that finishes it" {

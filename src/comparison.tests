@@ -45,8 +45,10 @@ test "a hall with many side rooms leaves tests for exchanging" {
   for side in 0..16 { text.add("door hall side{side} k{side}\nchest side{side}\n") }
   text.add("door hall bare jade\nchest hall\nchest hall\nchest exit\n")
 
-  searched = compare(samples.parsed(text), 6, 1, 10_000).searched
-  expect searched.plan.walkthrough.backtracking == 6 and not searched.is_based_on_old
+  // The side rooms are nearer than the exit, so a player who can open them all enters them all.
+  searched = compare(samples.parsed(text), 16, 1, 10_000).searched
+  expect searched.plan.walkthrough.backtracking == 16 and not searched.is_based_on_old
+  expect searched.plan.out_of_reach.is_empty() and searched.tests_to_place == 19 + 3
 }
 
 test "five locks among twenty closets don't defeat the new method" {

@@ -53,3 +53,18 @@ test "it stops at the target, at the limit, or when it makes no progress" {
 test "a dungeon with no loose keys has nothing to exchange" {
   expect tuned(samples.parsed(samples.corridor(1) + "pin k0 r0"), 9).1 == 3
 }
+
+test "it brings back the keys that placing left past the goal" {
+  var stranding = 0
+  for seed in 0..60 {
+    text = samples.winding_text(u32(seed), 40).replace("goal r39", "goal r20")
+    dungeon = samples.parsed(text)
+    var tester = Tester(dungeon, 10_000)
+    first = backward.place(dungeon, edit tester)
+    best = approach(dungeon, first.walkthrough.backtracking, first, 1, edit tester)
+    expect best.out_of_reach.is_empty()
+    stranding += Int(not first.out_of_reach.is_empty())
+  }
+
+  expect stranding > 10
+}

@@ -1,5 +1,6 @@
 // A placement that can be finished, with the walkthrough that shows it.
-import ./dungeon { Dungeon, KeyId, RoomId }
+import ./collecting { keys_out_of_reach }
+import ./dungeon { Dungeon, KeyId }
 import ./old_module { Verdict }
 import ./placement { Placement }
 import ./reach { are_out_of_reach }
@@ -32,18 +33,7 @@ pub fn Plan.of(dungeon: Dungeon, placement: Placement, verdict: Verdict) -> Plan
   played = walkthrough.play(dungeon, key_rooms)
     else panic("the C tester passed a placement that can't be finished")
 
-  Plan { placement, walkthrough: played, out_of_reach: keys_out_of_reach(key_rooms, verdict) }
-}
-
-pub fn keys_out_of_reach(key_rooms: [RoomId], verdict: Verdict) -> List<KeyId> {
-  var out_of_reach = List<KeyId>()
-  for key, room in key_rooms {
-    invariant every marked in out_of_reach { Int(marked) < key }
-
-    if not verdict.reached[Int(room)] { out_of_reach.push(KeyId(key)) }
-  }
-
-  out_of_reach
+  Plan { placement, walkthrough: played, out_of_reach: keys_out_of_reach(dungeon, key_rooms) }
 }
 
 pub fn Plan.distance_from(self, target: Target) -> Int {

@@ -1,8 +1,9 @@
 // The old method, which reshuffles the keys until the dungeon can be finished.
+import ./collecting { keys_out_of_reach }
 import ./dungeon { ChestId, Dungeon, KeyId, RoomId }
 import ./old_module { Deal, OldDungeon }
 import ./placement { Placement }
-import ./plan { Plan, keys_out_of_reach }
+import ./plan { Plan }
 import ./reach { are_out_of_reach, can_enter, can_finish }
 import ./tester { TestLimit }
 import ./walkthrough
@@ -70,7 +71,7 @@ fn outcome_of(dungeon: Dungeon, deal: Deal) -> Outcome {
   key_rooms = placement.rooms(dungeon)
   rooms = walkthrough.cut_off_rooms(dungeon, key_rooms)
   if not rooms.is_empty() {
-    out_of_reach = keys_out_of_reach(key_rooms, deal.verdict)
+    out_of_reach = keys_out_of_reach(dungeon, key_rooms)
     return :cut_off(CutOff { placement, rooms, out_of_reach })
   }
 
