@@ -62,3 +62,12 @@ status=0
 "$PROGRAM" hoard --target 5 --empty-start 2> out || status=$?
 [ "$status" = 1 ]
 expect_text 'it has more keys than chests. With --empty-start'
+
+# The player enters all of this corridor anyway, so requiring it changes nothing, and costs little.
+awk 'BEGIN {
+  print "start r0\ngoal out\ndoor r10000 out gold"
+  for (room = 1; room <= 10000; room++) print "door r" room - 1, "r" room
+}' > passage
+"$PROGRAM" passage --target 10 > plain
+timeout 30 "$PROGRAM" passage --target 10 --visit-all > out
+cmp plain out
