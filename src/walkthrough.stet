@@ -178,6 +178,10 @@ fn explore(dungeon: Dungeon, key_rooms: [RoomId]) -> Player {
 
   var player = Player { here: dungeon.start, visited: List.filled(dungeon.rooms.size, false) }
   player.visited[Int(dungeon.start)] = true
+
+  // There may be a leg for every room, so a leg mustn't go through all the rooms or required ones.
+  var trail = Trail { entered_by: List.filled(dungeon.rooms.size, none) }
+  var unseen = copy dungeon.required  // The others have been visited, and some of these may be.
   while player.here != dungeon.goal {
     // The steps so far are legal, so they solve the dungeon once they reach the goal.
     invariant player.has_played_fair(dungeon, key_rooms)
@@ -185,7 +189,11 @@ fn explore(dungeon: Dungeon, key_rooms: [RoomId]) -> Player {
     // Each pass adds one leg, by a shortest route.
     invariant heads_for_nearest(dungeon, key_rooms, player.steps)
 
-    route = player.route_to_nearest(dungeon, key_rooms, is_wanted) else return player
+    while unseen.last() is some(room) and player.visited[Int(room)] { _ = unseen.pop() }
+    is_goal_shut = not unseen.is_empty()
+    route = player.route_to_nearest(dungeon, key_rooms, is_wanted, is_goal_shut, edit trail)
+      else return player
+
     proof add_leg(dungeon, key_rooms, player.steps, route)
     player.follow(dungeon, key_rooms, route)
   }
@@ -248,34 +256,59 @@ fn Player.can_open(self, key_rooms: [RoomId], door: Door) -> Bool {
   @visited[Int(key_rooms[Int(key)])]
 }
 
+// The rooms that a search has found, in order, and the door by which it entered each but the first.
+type Trail { entered_by: List<Door?>, found: List<RoomId> = [] }
+  claim every at, entry in @entered_by {
+    if entry is some(door) { Int(door.to) == at and @found.has(door.to) }
+  }
+
+// This takes only as long as the last search did.
+fn Trail.restart(edit self, here: RoomId) {
+  claim @found == [here] and every entry in @entered_by { entry is none }
+
+  for room in @found { @entered_by[Int(room)] = none }
+  @found.clear()
+  @found.push(here)
+}
+
+fn Trail.enter(edit self, door: Door) {
+  @entered_by[Int(door.to)] = door
+  @found.push(door.to)
+}
+
 // Searches breadth first for a room that's wanted and not yet visited.
 fn Player.route_to_nearest(
   self,
   dungeon: Dungeon,
   key_rooms: [RoomId],
   is_wanted: [Bool],
+  is_goal_shut: Bool,
+  edit trail: Trail,
 ) -> List<Door>? {
   proved require @has_played_fair(dungeon, key_rooms) and @here != dungeon.goal
   proved require every room: RoomId { is_in(is_wanted, room) == is_stop(dungeon, key_rooms, room) }
 
   proved require is_wanted.size == dungeon.rooms.size and Int(@here) < dungeon.rooms.size
+  proved require trail.entered_by.size == dungeon.rooms.size
+  proved require is_goal_shut == any room in dungeon.required { not @has_been_in(room) }
   claim if result is some(route) { is_shortest_leg(dungeon, key_rooms, @steps, route) }
   claim if result is none { @has_missed_nothing(dungeon, key_rooms) }
   claim if result is some(route) {
     is_route(@here, route) and every door in route { @may_use(dungeon, key_rooms, door) }
   }
 
-  is_goal_shut = @is_goal_shut(dungeon)
-  var entered_by = List<Door?>.filled(dungeon.rooms.size, none), queue = Deque<RoomId>()
-  queue.push_back(@here)
+  trail.restart(@here)
+  var next = 0  // The rooms that were found from this one on are the queue.
 
-  // For the proof, `search` follows these two, and knows how far away each room is.
-  spec var search = Search.begun(self, dungeon, key_rooms, entered_by)
-  while queue.pop_front() is some(room) {
-    invariant search.mirrors(self, dungeon, key_rooms, entered_by, queue) and search.has_tried_all()
+  // For the proof, `search` follows the trail, and knows how far away each room is.
+  spec var search = Search.begun(self, dungeon, key_rooms, trail.entered_by)
+  while next < trail.found.size {
+    invariant search.mirrors(self, dungeon, key_rooms, trail, next) and search.has_tried_all()
 
+    room = trail.found[next]
+    next += 1
     if is_wanted[Int(room)] and not @visited[Int(room)] {
-      route = trace_route(entered_by, @here, room)
+      route = trace_route(trail.entered_by, @here, room)
       proof is_nearest(search, route)
       return route
     }
@@ -286,10 +319,11 @@ fn Player.route_to_nearest(
       invariant search.is_trying(room, exits[..tried])
 
       if is_goal_shut and door.to == dungeon.goal { continue }
-      if door.to != @here and entered_by[Int(door.to)] is none and @can_open(key_rooms, door) {
+      if door.to != @here
+          and trail.entered_by[Int(door.to)] is none
+          and @can_open(key_rooms, door) {
         spec search = search.entered(door, exits[..tried])
-        entered_by[Int(door.to)] = door
-        queue.push_back(door.to)
+        trail.enter(door)
       }
     }
   }
@@ -320,5 +354,6 @@ fn trace_route(entered_by: [Door?], from: RoomId, to: RoomId) -> List<Door> {
     room = door.from
   }
 
-  backward.reversed()
+  backward.reverse()
+  backward
 }

@@ -146,14 +146,15 @@ spec fn Search.mirrors(
   player: Player,
   dungeon: Dungeon,
   key_rooms: [RoomId],
-  entered_by: [Door?],
-  queue: Deque<RoomId>,
+  trail: Trail,
+  next: Int,
 ) -> Bool {
   identical(@player, player)
     and identical(@dungeon, dungeon)
     and @key_rooms == key_rooms
-    and @entered_by == entered_by
-    and @queue == queue.items()
+    and @entered_by == trail.entered_by
+    and 0 <= next <= trail.found.size
+    and @queue == trail.found[next..]
 }
 
 spec fn Search.begun(
