@@ -33,7 +33,14 @@ pub fn Plan.of(dungeon: Dungeon, placement: Placement, verdict: Verdict) -> Plan
   played = walkthrough.play(dungeon, key_rooms)
     else panic("the C tester passed a placement that can't be finished")
 
-  Plan { placement, walkthrough: played, out_of_reach: keys_out_of_reach(dungeon, key_rooms) }
+  // Exchanging makes a plan for each test, so it's worth saving the search.
+  out_of_reach = if played.takes_every_key(dungeon, key_rooms) {
+    []
+  } else {
+    keys_out_of_reach(dungeon, key_rooms)
+  }
+
+  Plan { placement, walkthrough: played, out_of_reach }
 }
 
 pub fn Plan.distance_from(self, target: Target) -> Int {

@@ -2,7 +2,10 @@
 // required room that they haven't entered or the goal, until they enter the goal. Its room is shut
 // while a required room is left. Ties go to the door that was drawn first.
 import ./dungeon { Door, Dungeon, RoomId, is_among }
-import ./reach { can_enter, can_finish, confines, has_ending, is_in, none_left_out, opens_from }
+import ./reach {
+  can_enter, can_enter_in_time, can_finish, confines, confines_to_the_end, has_ending, is_in,
+  none_left_out, opens_from,
+}
 
 part proofs/walkthrough
 
@@ -140,6 +143,25 @@ pub proof fn needs_a_way_through(dungeon: Dungeon, key_rooms: [RoomId], walk: Wa
   } by {
     stays_inside(dungeon, key_rooms, walk.steps, region)
   }
+}
+
+pub fn Walkthrough.takes_every_key(self, dungeon: Dungeon, key_rooms: [RoomId]) -> Bool {
+  proved require @solves(dungeon, key_rooms)
+  claim if result {
+    every room in key_rooms { can_enter_in_time(dungeon, key_rooms, room) }
+  }
+
+  var visited = List.filled(dungeon.rooms.size, false)
+  for step in @steps {
+    invariant every room: RoomId {
+      if is_in(visited, room) { has_visited(dungeon.start, @steps, room) }
+    }
+
+    visited[Int(step.to)] = true
+  }
+
+  proof enters_in_time(dungeon, key_rooms, @steps)
+  key_rooms.all(room => room == dungeon.start or visited[Int(room)])
 }
 
 // Returns none if the player gets stuck.

@@ -19,6 +19,19 @@ proof fn enters_only_what_it_can(dungeon: Dungeon, key_rooms: [RoomId], steps: [
   }
 }
 
+proof fn enters_in_time(dungeon: Dungeon, key_rooms: [RoomId], steps: [Door]) {
+  require is_legal(dungeon, key_rooms, steps)
+  claim has_visited(dungeon.start, steps, dungeon.goal)
+    == (room_after(dungeon.start, steps) == dungeon.goal)
+  claim every region: List<Bool> {
+    if confines_to_the_end(region, dungeon, key_rooms) {
+      every step in steps { is_in(region, step.to) }
+    }
+  }
+
+  if not steps.is_empty() { enters_in_time(dungeon, key_rooms, steps[..steps.size - 1]) }
+}
+
 // A player in the goal's room has been in every required room, or else began there and is shut in.
 proof fn is_done(player: Player, dungeon: Dungeon, key_rooms: [RoomId]) {
   require player.has_played_fair(dungeon, key_rooms), player.here == dungeon.goal
