@@ -620,6 +620,16 @@ test "side rooms that use up the default limit get the same advice" with scenari
   with_dungeon(text, () => { expect run_command("dungeon --target 0") == out_of_tests() })
 }
 
+test "twenty cells and a vault with a pinned key don't use up the tests" with scenarios {
+  drawing = samples.guarded_vault()
+  with_dungeon(drawing, () => {
+    outcome = run_command("dungeon --target 10 --empty-start")
+    expect outcome.exit_code == 0
+    new_text = outcome.stdout.cut_text("== New").1 else panic("a section is missing")
+    expect not playtest.check_section(drawing, new_text).key_rooms.values().has("gate")
+  })
+}
+
 test "a result that builds on the old placement says so" with scenarios {
   with_dungeon(samples.castle, () => {
     expect run_command("dungeon -t 4 --max-tests 7").stdout.contains("carried on from that one")

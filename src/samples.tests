@@ -12,6 +12,18 @@ pub fn corridor(doors: Size) -> Text {
   text
 }
 
+// With an empty start, the hall's two chests are needed for red and blue. The vault's chest seems
+// to repay the ash key, but it takes the oak one too. Each of the twenty cells does repay its key.
+pub fn guarded_vault() -> Text {
+  var text = "start gate\ngoal throne\ndoor gate hall\ndoor hall stair red\ndoor stair w1 blue\n"
+  text.add("chest gate\nchest hall\nchest hall\nchest w1\nchest throne\n")
+  for n in 1..=9 { text.add("door w{n} w{n + 1} g{n}\nchest w{n}\n") }
+  text.add("door w10 throne\n")
+  for n in 1..=20 { text.add("door hall cell{n} c{n}\nchest cell{n}\n") }
+  text.add("door hall guardroom oak\ndoor hall chapel ash\ndoor chapel vault jade\n")
+  text + "pin jade guardroom\nchest vault\n"
+}
+
 // Has up to 8 rooms and 4 keys, so that a model can try every placement. It may have loops, two
 // doors between the same rooms, keys for several doors, pins, too few chests, or no solution.
 pub fn small_text(seed: u32) -> Text {
