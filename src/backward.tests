@@ -79,6 +79,34 @@ test "a dungeon that's built around a solution is never refused" {
   expect revised > 100  // The search had to back out of dead ends.
 }
 
+// Moves one of the vault's chests to the goal, so that opening it is a loss.
+fn with_poor_decoy(text: Str) -> Text {
+  dungeon = samples.parsed(text + decoy)
+  "{text}{decoy.trim_suffix("vault")}{dungeon.rooms[dungeon.goal]}\n"
+}
+
+test "cells that repay their keys don't multiply the cost of a wrong guess, wherever they are" {
+  var revised = 0
+  for number in 0..200 {
+    seed = u32(number)
+    plain = with_poor_decoy(samples.solvable_text(seed, 3 + number % 6))
+    rooms = samples.parsed(plain).rooms
+    doorways = [rooms, ["r0"], ["right"], [rooms[number % rooms.size]]][number / 50]
+    text = samples.in_any_order(samples.with_cells(plain, seed, doorways, 30), seed)
+    (plan, tests) = placed(text)
+    dungeon = samples.parsed(text)
+    expect tests < 2000 and model.can_finish(dungeon, plan.placement.rooms(dungeon))
+    if tests > dungeon.loose_keys().size + 3 { revised += 1 }
+  }
+
+  expect revised > 50  // The search had to back out of dead ends.
+}
+
+test "the order of a dungeon's lines doesn't make the search give up" (seed: u32) {
+  text = samples.guarded_vault().replace("chest gate\n", "")
+  expect placed(samples.in_any_order(text, seed)).1 < 200
+}
+
 test "with no loops, pins or shared keys, scarce chests cost no extra tests" (seed: u32) {
   (plan, tests) = placed(samples.branching_text(seed, each(12, 60), tangle: 0.0))
   expect tests <= plan.placement.chests.size + 3

@@ -166,6 +166,23 @@ pub fn with_early_visits(text: Str, seed: u32, chance: F64) -> Text {
   longer
 }
 
+// Adds cells off these rooms, each with a key and a chest of its own. They can't make a dungeon
+// harder to finish, if its chests are listed.
+pub fn with_cells(text: Str, seed: u32, rooms: [Text], cells: Size) -> Text {
+  var rng = random.stream(seed, 4), longer = Text(text)
+  for cell in 0..cells {
+    longer.add("door {rooms[rng.below(rooms.size)]} cell{cell} c{cell}\nchest cell{cell}\n")
+  }
+
+  longer
+}
+
+pub fn in_any_order(text: Str, seed: u32) -> Text {
+  var rng = random.stream(seed, 5), lines = text.lines()
+  rng.shuffle(edit lines)
+  "{lines.join("\n")}\n"
+}
+
 pub fn parsed(text: Str) -> Dungeon {
   dungeon_file.parse(text) catch _ { panic("a sample has a mistake") }
 }
