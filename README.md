@@ -47,6 +47,13 @@ A key is marked **(out of reach)** if no player can enter its room without passi
 
 It exits with 1 if it finds that no placement can finish the dungeon, and with 2 for a mistake in the options or the file, or output that can't be written. It exits with 3 if the new method ran out of tests, and neither found a placement that finishes. That dungeon may be impossible too, so look for too few chests before its locked doors, and try a higher `--max-tests`.
 
+These kinds of dungeon can still use up the default limit. In each, chests are scarce before the locked doors.
+- An impossible one with about 14 or more locked side rooms. It's refused only once every set of them that the player could open has been tried.
+- One where loops give several locked ways to the same chests, most often if many rooms are required.
+- One where pinned keys, or keys for several doors, make a wing look cheaper to open than it is, and there are many such wings, or many others that take two or more keys to reach a chest.
+
+In a dungeon that can be finished and has no loops, a side room with its own key and chest only adds a few tests for each wrong guess, wherever its lines are.
+
 ## The dungeon file
 Lines may come in any order, and a name is one word. See examples/castle.txt.
 
@@ -143,7 +150,7 @@ These are **only tested:**
 - Reading the file, passing your dungeon and options on to the two methods, which rooms `--visit-all` adds, the exit codes, which reason, room or key a refusal gives, and the mention of `--empty-start`. A test puts a `#` at every position of random files, and checks that it begins a comment or is refused, as the rule above says.
 - Wording the results. A test follows what's printed for hundreds of dungeons by the file's text alone, and checks each step, "unlock", "take" and mark. Others check the printed counts of tests, and the order of the rooms that are cut off.
 - Which of two equally short routes the player takes. A model has to take the same doors.
-- That placing needs few tests. A dungeon that can be finished takes at most one for each key and three more, if it has a chest in every room, or if it has no loops, pins, keys for several doors or required rooms. Required rooms alone cost no more in hundreds of tries. Other dungeons rarely take many more, but they can use every test if chests are scarce, even with a single pin. That's likeliest with loops and many required rooms. The result is then the old placement, or exit 3 if that doesn't finish.
+- That placing needs few tests. A dungeon that can be finished takes at most one for each key and three more, if it has a chest in every room, or if it has no loops, pins, keys for several doors or required rooms. Required rooms alone cost no more in hundreds of tries. Side rooms with a key and a chest each are tried around a wrong guess in hundreds of dungeons. Other dungeons rarely take many more tests, but the kinds that are listed above can use them all. The result is then the old placement, or exit 3 if that doesn't finish.
 - That exchanges get as close to the target as any placement with every key in reach, by trying every placement of small dungeons. The exchanges are random, so they can miss the closest one, and another `--seed` may do better.
 
 The claims stand at the top of the functions that they're about, and `stet prove --list-claims` lists them. src/reach.stet defines "can be finished", `has_been_right` in src/tester.stet is what's assumed of the tester, and the longer arguments are in src/proofs/.

@@ -92,11 +92,18 @@ fn search(dungeon: Dungeon, edit tester: Tester) -> Plan? {
   tester.try_placement(dungeon, try fill_backward(dungeon, chests, order))
 }
 
-// The rooms that a player can reach with the keys so far, and the keys that are left to try next.
-type Stage { reached: List<Bool>, untried: List<KeyId> }
+// The rooms that a player can reach with the keys so far, how many of their chests those keys leave
+// empty, and the keys that are left to try next.
+type Stage { reached: List<Bool>, spare_chests: Int, untried: List<KeyId> }
 
 // Loose keys in the order that they're used. `stages[n]` is for a player who has the first n.
 type Order { keys: List<KeyId> = [], stages: List<Stage> = [] }
+
+// A key that repays its chest is no mistake, unless a loop leads to the same chest. So a quick
+// search tries no other key in its place, or each such key would double the cost of any wrong
+// guess. If that skipped some keys and found nothing, a full search follows, before any dungeon is
+// refused.
+type Pass = quick | has_skipped | full
 
 // Searches depth first. It takes a test for each key, unless the chests run out on the way. If they
 // run out once the goal is open, the remaining keys are left out of the order.
@@ -108,40 +115,48 @@ fn find_order(dungeon: Dungeon, keys: [KeyId], chests: [ChestId], edit tester: T
   claim if succeeds { result.has_only(keys) }
   claim if succeeds and has_been_right(dungeon) { result.opens_goal(dungeon, chests) }
 
-  var order = Order {}, tried = Set<List<KeyId>>()
+  var order = Order {}, tried = Set<List<KeyId>>(), pass = Pass.quick
 
-  // If any placement finishes, the empty order has hope, and the search never loses it.
+  // If any placement finishes, the empty order has hope, and only skipping keys can lose it.
   proof begins_with_hope(dungeon)
   loop {
     invariant order.has_only(keys) and order.stages.size == order.keys.size
     invariant if has_been_right(dungeon) {
-      order.is_true(dungeon, chests) and order.keeps_hope(dungeon, tried)
+      order.is_true(dungeon, chests) and (pass == :has_skipped or order.keeps_hope(dungeon, tried))
     }
 
     verdict = tester.test(holding(dungeon, order.keys))
     chests_reached = chests.count(chest => verdict.reached[Int(dungeon.chests[chest])])
-    untried = if chests_reached > order.keys.size {
+    spare_chests = chests_reached - order.keys.size
+    if pass != :full and order.settle_last_key(spare_chests) { pass = :has_skipped }
+    untried = if spare_chests > 0 {
       next = next_keys(dungeon, keys, order.keys, verdict)
       is_goal_shut = missed_room(dungeon, verdict.reached) is not none
-      key_choice.best_last(
-        dungeon,
-        next,
-        order.keys,
-        chests_reached - order.keys.size,
-        is_goal_shut,
-      )
+      key_choice.best_last(dungeon, next, order.keys, spare_chests, is_goal_shut)
     } else {
       []
     }
 
-    stage = Stage { reached: verdict.reached, untried }
+    stage = Stage { reached: verdict.reached, spare_chests, untried }
     prove chests_reached == chests.count(chest => has_chest(stage.reached, dungeon, chest))
     prove if has_been_right(dungeon) { stage.is_true(dungeon, chests, order.keys) }
     proof if has_been_right(dungeon) { passes_hope_on(dungeon, keys, chests, order.keys, stage) }
     order.stages.push(stage)
     if verdict.can_finish and untried.is_empty() { return order }
-    order.advance(edit tried, proof_only(dungeon), proof_only(chests))
+    order.advance(edit tried, proof_only(dungeon), proof_only(chests)) catch dead_end {
+      if pass != :has_skipped { fail dead_end }
+      (order, tried, pass) = (Order {}, Set(), :full)
+    }
   }
+}
+
+// Drops the other choices for the last key, if that left as many chests to spare as there were
+// before it. Returns true if there were any to drop.
+fn Order.settle_last_key(edit self, spare_chests: Int) -> Bool {
+  edit before = @stages.last() else return false
+  if spare_chests < before.spare_chests or before.untried.is_empty() { return false }
+  before.untried.clear()
+  true
 }
 
 // Adds a key, after backing out of any dead ends. What a player can reach depends only on which

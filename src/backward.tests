@@ -265,6 +265,14 @@ test "the search backs out of a wrong guess" {
   expect tests == 1 + 3 + 1  // It opens the goal with one key, after trying the vault with another.
 }
 
+// The side door seems to repay its key, but the red one leads to the same chest.
+test "a full search finds what the quick one skipped" {
+  doors = "door a store side\ndoor a store red\ndoor store b red\ndoor b z gold\n"
+  (plan, tests) = placed("start a\ngoal z\n{doors}chest a\nchest store\nchest z")
+  expect plan.placement.chests == [ChestId(2), ChestId(0), ChestId(1)]
+  expect tests == 3 + (3 + 3) + 2  // The quick search takes three, and the dead end two more.
+}
+
 test "a wrong answer from the C tester stops the program" {
   nowhere = Verdict { can_finish: false, reached: [true, false] }
   everywhere = Verdict { can_finish: true, reached: [true, true] }
