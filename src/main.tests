@@ -620,6 +620,14 @@ test "side rooms that use up the default limit get the same advice" with scenari
   with_dungeon(text, () => { expect run_command("dungeon --target 0") == out_of_tests() })
 }
 
+test "a corridor with closets meets a target of 0" with scenarios {
+  locks = each(10, 20)
+  with_dungeon(samples.closeted_corridor(locks), () => {
+    expect run_command("dungeon --target 0").stdout
+      .contains(" to exchange)\nBacktracking: 0 of {locks} steps, on target\n")
+  })
+}
+
 test "twenty cells and a vault with a pinned key don't use up the tests" with scenarios {
   drawing = samples.guarded_vault()
   with_dungeon(drawing, () => {

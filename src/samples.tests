@@ -12,6 +12,13 @@ pub fn corridor(doors: Size) -> Text {
   text
 }
 
+// The same, with a closet off each room but the goal.
+pub fn closeted_corridor(doors: Size) -> Text {
+  var text = "start r0\ngoal r{doors}\n"
+  for n in 0..doors { text.add("door r{n} closet{n}\ndoor r{n} r{n + 1} k{n}\n") }
+  text
+}
+
 // With an empty start, the hall's two chests are needed for red and blue. The vault's chest seems
 // to repay the ash key, but it takes the oak one too. Each of the twenty cells does repay its key.
 pub fn guarded_vault() -> Text {
