@@ -3,10 +3,10 @@ import ./model
 import ./samples
 import ./walkthrough
 
-fn tuned(dungeon: Dungeon, target: Target, max_tests: Size = 10_000) -> (Plan, Int) {
+fn tuned(dungeon: Dungeon, target: Target, max_tests: Size = 10_000, seed: u32 = 1) -> (Plan, Int) {
   var tester = Tester(dungeon, max_tests)
   first = backward.place(dungeon, edit tester)
-  best = approach(dungeon, target, first, 1, edit tester)
+  best = approach(dungeon, target, first, seed, edit tester)
   (best, tester.tests)
 }
 
@@ -41,6 +41,24 @@ test "it meets low and high targets in a larger dungeon" {
   target = each(5, 30, 60)
   (plan, _) = tuned(samples.parsed(samples.winding_text(1, 40)), target)
   expect plan.walkthrough.backtracking == target and plan.out_of_reach.is_empty()
+}
+
+test "a corridor of twenty closets meets each low target with every seed" {
+  (corridor, target) = (samples.parsed(samples.closeted_corridor(20)), each(0..=2))
+  for seed in 1..=100 {
+    expect tuned(corridor, target, seed: u32(seed)).0.walkthrough.backtracking == target
+  }
+}
+
+test "a corridor meets each low target that's possible, however it's drawn" {
+  (target, is_shuffled) = (each(0..=2), each(false, true))
+  for number in 0..100 {
+    seed = u32(number)
+    var text = samples.rambling_corridor(seed, max(1 + number % 20, target))
+    if is_shuffled { text = samples.in_any_order(text, seed) }
+    (plan, _) = tuned(samples.parsed(text), target, seed: seed)
+    expect plan.walkthrough.backtracking == target and plan.out_of_reach.is_empty()
+  }
 }
 
 test "it stops at the target, at the limit, or when it makes no progress" {

@@ -19,6 +19,21 @@ pub fn closeted_corridor(doors: Size) -> Text {
   text
 }
 
+// The same, with more side rooms, and chests that may come a few rooms early. Each key can be left
+// on the way to its door, or else in its closet for one step back.
+pub fn rambling_corridor(seed: u32, doors: Size) -> Text {
+  var rng = random.new(seed), text = closeted_corridor(doors)
+  for n in 0..doors {
+    text.add("chest r{max(n - rng.below(3), 0)}\nchest closet{n}\n")
+    for nook in 0..rng.below(3) {
+      from = if rng.chance(0.5) { "r{n}" } else { "closet{n}" }
+      text.add("door {from} nook{n}_{nook}\nchest nook{n}_{nook}\n")
+    }
+  }
+
+  text
+}
+
 // With an empty start, the hall's two chests are needed for red and blue. The vault's chest seems
 // to repay the ash key, but it takes the oak one too. Each of the twenty cells does repay its key.
 pub fn guarded_vault() -> Text {
