@@ -3,7 +3,7 @@
 Places the keys in a dungeon so that the player backtracks about as much as you ask. It runs two methods, and prints each one's placement, its walkthrough and the tests that it needed.
 
 - **The old method,** in C, reshuffles the keys until its tester says that the dungeon can be finished.
-- **The new method** uses the same tester to place the keys backward from the goal, and then exchanges them to approach your target.
+- **The new method** uses the same tester to place the keys backward from the goal, and then exchanges them to approach your target. While it's over the target, some of its exchanges move a key from a side room onto the way to its door.
 
 The C module in legacy/ is a stand-in for the course's own, written from the spec's description. Its tester also lists the rooms that it reached, and carries on past the goal. Any replacement has to do the same, and to pass the tests, by `stet test --thorough --scripts`.
 
@@ -19,24 +19,24 @@ That prints the following, shortened here.
     Backtracking: 4 of 12 steps, 4 under the target of 8
     ...
     == New method: place backward, then exchange ==
-    Tests: 13 (7 to place, 6 to exchange)
+    Tests: 11 (7 to place, 4 to exchange)
     Backtracking: 8 of 18 steps, on target
 
     Keys:
       gold    in vestry
       brass   in kitchen
-      bone    in gallery
+      bone    in cellar
       iron    in jail     (pinned)
-      silver  in crypt
+      silver  in tower
 
     Walkthrough:
            start in gate
        1.  go to yard
        2.  go to hall
-       3.  go to gallery, take the bone key
-       4.  back to hall
-       5.  go to kitchen, take the brass key
-       6.  unlock the brass door, go to cellar
+       3.  go to kitchen, take the brass key
+       4.  unlock the brass door, go to cellar, take the bone key
+       5.  go to jail, take the iron key
+       6.  back to cellar
     ...
 
 **Backtracking** is the number of steps into a room that the player has already been in, which are the "back to" lines. The player always heads for the nearest key that they lack, or for the goal if that's nearer. A **test** is one run of the C tester.
@@ -82,10 +82,10 @@ With `--target 0 --seed 2`, that prints the following, shortened here.
     Its placement cuts off required rooms: crypt
     ...
     == New method: place backward, then exchange ==
-    Tests: 2628 (7 to place, 2621 to exchange)
+    Tests: 2705 (7 to place, 2698 to exchange)
     Backtracking: 4 of 12 steps, 4 over the target of 0
     ...
-       5.  go to jail, take the iron key, take the silver key
+       5.  go to jail, take the bone key, take the iron key
        6.  unlock the bone door, go to crypt (required)
        7.  back to jail
     ...
@@ -101,18 +101,18 @@ A placement **finishes** the dungeon only if the player can enter every required
 The old method knows nothing of required rooms, so it deals the keys as it would without them. If that cuts some off, as it does above, they're listed, and the placement doesn't count as a successful one.
 
 ## Starting with empty hands
-A low target is often met by leaving a key at the player's feet. With `--target 0 --seed 3`, the castle's new walkthrough begins `start in gate, take the brass key`. `--empty-start` keeps every key out of the start room, even if that misses the target.
+A low target is often met by leaving a key at the player's feet. With `--target 0 --seed 2`, the castle's new walkthrough begins `start in gate, take the brass key`. `--empty-start` keeps every key out of the start room, even if that misses the target.
 
-    tmp/main examples/castle.txt --target 0 --seed 3 --empty-start
+    tmp/main examples/castle.txt --target 0 --seed 2 --empty-start
 
 That prints the following, shortened here.
 
     == New method: place backward, then exchange ==
-    Tests: 46 (7 to place, 39 to exchange)
+    Tests: 18 (7 to place, 11 to exchange)
     Backtracking: 0 of 4 steps, on target
     ...
           start in gate
-      1.  go to yard, take the gold key
+      1.  go to yard, take the brass key
     ...
 
 Both methods work as though the start had no chest, so the old placement may change too. That goes for the start's default chest, and for any that `chest` lines give it, though those lines aren't a mistake. No other room gains one, so if your only `chest` line names the start, there's nowhere to put a key. It works together with `visit` and `--visit-all`.
@@ -151,6 +151,7 @@ These are **only tested:**
 - Wording the results. A test follows what's printed for hundreds of dungeons by the file's text alone, and checks each step, "unlock", "take" and mark. Others check the printed counts of tests, and the order of the rooms that are cut off.
 - Which of two equally short routes the player takes. A model has to take the same doors.
 - That placing needs few tests. A dungeon that can be finished takes at most one for each key and three more, if it has a chest in every room, or if it has no loops, pins, keys for several doors or required rooms. Required rooms alone cost no more in hundreds of tries. Side rooms with a key and a chest each are tried around a wrong guess in hundreds of dungeons. Other dungeons rarely take many more tests, but the kinds that are listed above can use them all. The result is then the old placement, or exit 3 if that doesn't finish.
-- That exchanges get as close to the target as any placement with every key in reach, by trying every placement of small dungeons. The exchanges are random, so they can miss the closest one, and another `--seed` may do better.
+- That exchanges get as close to the target as any placement with every key in reach, by trying every placement of small dungeons. Corridors of up to 20 locks with closets meet targets 0, 1 and 2, with a hundred seeds. The exchanges are random, so elsewhere they can miss the closest one, and another `--seed` may do better.
+- That a walk through 300,000 rooms takes a few seconds, with a stop in each. One through a hall with thousands of doors is slower, since the player looks through them all at each return.
 
-The claims stand at the top of the functions that they're about, and `stet prove --list-claims` lists them. src/reach.stet defines "can be finished", `has_been_right` in src/tester.stet is what's assumed of the tester, and the longer arguments are in src/proofs/.
+The claims stand at the top of the functions that they're about, and `stet prove --list-claims` lists them. src/reach.stet defines "can be finished" and "out of reach", `has_been_right` in src/tester.stet is what's assumed of the tester, and the longer arguments are in src/proofs/.

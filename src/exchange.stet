@@ -1,5 +1,6 @@
 // Exchanges keys between chests to bring the backtracking toward a target.
 import random
+import ./detour
 import ./dungeon { ChestId, Dungeon, KeyId }
 import ./old_module { OldDungeon }
 import ./placement { Placement }
@@ -8,6 +9,7 @@ import ./tester { OutOfTests, Tester }
 
 // The search stops once it has drawn each possible exchange about this often with no gain.
 const draws_per_exchange = 50
+const chance_of_cutting_a_detour = 0.25
 const chance_of_another_exchange = 0.3
 
 // Returns the best plan that it meets. It makes no exchange that puts more keys out of reach.
@@ -25,9 +27,7 @@ pub fn approach(
   claim tester.tests == old tester.tests + OldDungeon.test.calls.size
 
   // Each draw uses a test before the next is made, so the limit on tests also limits the work.
-  claim before draw_exchanges(_, _, _, _, _) {
-    draw_exchanges.calls.size <= OldDungeon.test.calls.size
-  }
+  claim before draw(_, _, _, _, _, _) { draw.calls.size <= OldDungeon.test.calls.size }
 
   keys = dungeon.loose_keys()
   chests = dungeon.free_chests()
@@ -37,7 +37,7 @@ pub fn approach(
   var rng = random.new(seed), current = first, best = first, draws_since_gain = 0
   while flaws(best, target) > (0, 0) and draws_since_gain < patience {
     draws_since_gain += 1
-    placement = draw_exchanges(dungeon, current.placement, keys, chests, edit rng)
+    placement = draw(dungeon, target, current, keys, chests, edit rng)
     tested = tester.try_placement(dungeon, placement) catch OutOfTests(_) { break }
     candidate = tested else continue
     if candidate.out_of_reach.size > current.out_of_reach.size { continue }
@@ -51,6 +51,30 @@ pub fn approach(
   }
 
   best
+}
+
+// Few exchanges cut a detour and many add one, so by chance alone, a long dungeon would never come
+// down to a low target.
+fn draw(
+  dungeon: Dungeon,
+  target: Target,
+  from: Plan,
+  keys: [KeyId],
+  chests: [ChestId],
+  edit rng: random.Rng,
+) -> Placement {
+  proved require from.placement.fits(dungeon)
+  proved require every key in keys { dungeon.is_loose(key) }
+  proved require every chest in chests { dungeon.is_free(chest) }
+  claim result.fits(dungeon)
+
+  if from.walkthrough.backtracking > target
+      and rng.chance(chance_of_cutting_a_detour)
+      and detour.draw_cut(dungeon, from, keys, chests, edit rng) is some(placement) {
+    return placement
+  }
+
+  draw_exchanges(dungeon, from.placement, keys, chests, edit rng)
 }
 
 // Moves a loose key to a random chest in another room, in exchange for what's there. It sometimes
