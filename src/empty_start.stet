@@ -57,6 +57,7 @@ proof fn still_finishes(placement: Placement, drawn: Dungeon, cleared: Dungeon) 
     chests: placement.chests.map(chest => ChestId(drawn.kept_before(Int(chest)))),
   }
 
+  // Renumbering keeps the chests apart, and the pins in place.
   prove moved.fits(cleared)
 
   // Whether a placement finishes depends only on the keys' rooms.
