@@ -1,8 +1,5 @@
 # Notes
 
-## Open questions
-- Should a key in the goal's room be marked if an old placement cuts off a required room? The goal then stays shut, so nobody takes the key. But the ticket says that a key there has no mark, and the old method knows nothing of required rooms, so it isn't marked.
-
 ## Rules that must always hold
 1. My walkthrough goes from the start to the goal through doors that I drew, and opens each door only after collecting its key.
 2. Each key appears exactly once, and no two keys share a chest.
@@ -13,15 +10,14 @@
 7. A `#` never cuts a word short without my being told.
 8. My walkthrough enters every required room before it first enters the goal.
 9. With `--empty-start`, my result has no key in the start room.
-10. A key is marked "(out of reach)" exactly if no player can collect it by the time the game ends.
+10. A key is marked "(out of reach)" exactly if no player can enter its room without passing through the goal's room or using a key from it. A key in the goal's room is never marked, even if an old placement leaves the goal shut.
 
 ## Other rules
 - If two rooms are equally near, the player takes the way whose door comes first in the file.
 - A key that neither the goal nor a required room needs may be out of reach, and the output marks it.
-- Of two results, the one that's closer to the target is better. Keys out of reach only settle a tie.
-- No exchange puts more keys out of reach, even if that would come closer to the target.
+- Exchanging prefers the placement that's closer to the target, and keys out of reach only settle a tie. But no exchange puts more keys out of reach, even to come closer.
 - Exchanging stops when the target is met with every key in reach, when the tests run out, or after a long run with no gain. It isn't tried if the chests are all in one room. A missed target isn't an error.
-- If the old placement is closer than the new search got, the search carries on from it with any tests that are left, and the output says so. The old method's tests aren't added to the new one's.
+- The old placement is taken up only if it's strictly closer to the target than the new search got, or if that search ran out of tests before it had a placement. Keys out of reach play no part in that choice. The search then carries on from it with any tests that are left, and the output says so. The old method's tests aren't added to the new one's.
 - If only the old method runs out of tests, the output says so, and the new result is printed.
 - Placing and exchanging keep every required room in reach before the goal, even if that misses the target.
 - An old placement that cuts off required rooms isn't shuffled again, and the search never carries on from it. The rooms are listed in the order that the doors first name them. If the new method has run out of tests too, the exit code is 3.
