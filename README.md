@@ -154,4 +154,4 @@ These are **only tested:**
 - That exchanges get as close to the target as any placement with every key in reach, by trying every placement of small dungeons. Corridors of up to 20 locks with closets meet targets 0, 1 and 2, with a hundred seeds. The exchanges are random, so elsewhere they can miss the closest one, and another `--seed` may do better.
 - That a walk through 300,000 rooms takes a few seconds, with a stop in each. One through a hall with thousands of doors is slower, since the player looks through them all at each return.
 
-The claims stand at the top of the functions that they're about, and `stet prove --list-claims` lists them. src/reach.stet defines "can be finished" and "out of reach", `has_been_right` in src/tester.stet is what's assumed of the tester, and the longer arguments are in src/proofs/.
+The claims stand at the top of the functions that they're about, and `stet prove --list-claims` lists them. src/access.stet defines "can be finished", src/reach.stet "out of reach", `has_been_right` in src/tester.stet is what's assumed of the tester, and the longer arguments are in src/proofs/.

@@ -5,15 +5,15 @@
 // to the start. Searching orders, and not chests, keeps a dead end from being met again for every
 // arrangement of the other keys.
 import graph
+import ./access {
+  can_finish, confines_past_goal, has_ending, has_required, is_access_past_goal, is_in, is_shut,
+  is_within, none_left_out, opens_past_goal,
+}
 import ./dungeon { ChestId, Door, Dungeon, KeyId, RoomId }
 import ./key_choice
 import ./old_module { OldDungeon, Verdict }
 import ./placement { Placement }
 import ./plan { Plan }
-import ./reach {
-  can_finish, confines, has_ending, has_required, is_in, is_reach, is_shut, is_within,
-  none_left_out, opens_from,
-}
 import ./tester { OutOfTests, Tester, has_been_right, is_right }
 
 part proofs/backward, proofs/refusal
@@ -83,8 +83,8 @@ fn search(dungeon: Dungeon, edit tester: Tester) -> Plan? {
   with_all = tester.test(holding(dungeon, keys))
   if not with_all.can_finish {
     // No placement gives a player more than every loose key.
-    proof if has_been_right(dungeon) { is_blocked(dungeon, keys, with_all.reached) }
-    room = missed_room(dungeon, with_all.reached) else fail Impossible.blocked_by_pins
+    proof if has_been_right(dungeon) { is_blocked(dungeon, keys, with_all.accessible) }
+    room = missed_room(dungeon, with_all.accessible) else fail Impossible.blocked_by_pins
     fail Impossible.cut_off_by_pins(dungeon.rooms[room])
   }
 
@@ -92,9 +92,9 @@ fn search(dungeon: Dungeon, edit tester: Tester) -> Plan? {
   tester.try_placement(dungeon, try fill_backward(dungeon, chests, order))
 }
 
-// The rooms that a player can reach with the keys so far, how many of their chests those keys leave
-// empty, and the keys that are left to try next.
-type Stage { reached: List<Bool>, spare_chests: Int, untried: List<KeyId> }
+// The rooms that the keys so far give access to, how many of their chests those keys leave empty,
+// and the keys that are left to try next.
+type Stage { accessible: List<Bool>, spare_chests: Int, untried: List<KeyId> }
 
 // Loose keys in the order that they're used. `stages[n]` is for a player who has the first n.
 type Order { keys: List<KeyId> = [], stages: List<Stage> = [] }
@@ -126,19 +126,19 @@ fn find_order(dungeon: Dungeon, keys: [KeyId], chests: [ChestId], edit tester: T
     }
 
     verdict = tester.test(holding(dungeon, order.keys))
-    chests_reached = chests.count(chest => verdict.reached[Int(dungeon.chests[chest])])
-    spare_chests = chests_reached - order.keys.size
+    accessible_chests = chests.count(chest => verdict.accessible[Int(dungeon.chests[chest])])
+    spare_chests = accessible_chests - order.keys.size
     if pass != :full and order.settle_last_key(spare_chests) { pass = :has_skipped }
     untried = if spare_chests > 0 {
       next = next_keys(dungeon, keys, order.keys, verdict)
-      is_goal_shut = missed_room(dungeon, verdict.reached) is not none
+      is_goal_shut = missed_room(dungeon, verdict.accessible) is not none
       key_choice.best_last(dungeon, next, order.keys, spare_chests, is_goal_shut)
     } else {
       []
     }
 
-    stage = Stage { reached: verdict.reached, spare_chests, untried }
-    prove chests_reached == chests.count(chest => has_chest(stage.reached, dungeon, chest))
+    stage = Stage { accessible: verdict.accessible, spare_chests, untried }
+    prove accessible_chests == chests.count(chest => has_chest(stage.accessible, dungeon, chest))
     prove if has_been_right(dungeon) { stage.is_true(dungeon, chests, order.keys) }
     proof if has_been_right(dungeon) { passes_hope_on(dungeon, keys, chests, order.keys, stage) }
     order.stages.push(stage)
@@ -159,8 +159,8 @@ fn Order.settle_last_key(edit self, spare_chests: Int) -> Bool {
   true
 }
 
-// Adds a key, after backing out of any dead ends. What a player can reach depends only on which
-// keys they hold, so no set of keys is tried twice.
+// Adds a key, after backing out of any dead ends. A player's access depends only on which keys they
+// hold, so no set of keys is tried twice.
 fn Order.advance(
   edit self,
   edit tried: Set<List<KeyId>>,
@@ -199,7 +199,7 @@ fn Order.advance(
 // Each key's room, for testing a player who is given these loose keys and finds no others.
 fn holding(dungeon: Dungeon, held: [KeyId]) -> List<RoomId?> {
   claim every region: List<Bool> {
-    confines(region, dungeon, result) == keeps_in(region, dungeon, held)
+    confines_past_goal(region, dungeon, result) == keeps_in(region, dungeon, held)
   }
 
   var key_rooms = dungeon.keys.map(key => key.pin.map(chest => dungeon.chests[chest]))
@@ -219,23 +219,24 @@ fn missed_room(dungeon: Dungeon, region: [Bool]) -> RoomId? {
 fn next_keys(dungeon: Dungeon, keys: [KeyId], held: [KeyId], verdict: Verdict) -> List<KeyId> {
   claim every key in result { keys.has(key) }
   claim every key in keys {
-    if leads_out(key, verdict.reached, dungeon, dungeon.doors.drawn) { result.has(key) }
+    if leads_out(key, verdict.accessible, dungeon, dungeon.doors.drawn) { result.has(key) }
   }
 
-  claim if keeps_in(verdict.reached, dungeon, held) {
+  claim if keeps_in(verdict.accessible, dungeon, held) {
     every key in result { not held.has(key) }
   }
 
-  is_goal_shut = missed_room(dungeon, verdict.reached) is not none
+  is_goal_shut = missed_room(dungeon, verdict.accessible) is not none
   var opens_rooms = List.filled(dungeon.keys.size, false)
   for done, door in dungeon.doors.drawn {
     invariant every key: KeyId {
       (opens_rooms.get(Int(key)) == true)
-        == leads_out(key, verdict.reached, dungeon, dungeon.doors.drawn[..done])
+        == leads_out(key, verdict.accessible, dungeon, dungeon.doors.drawn[..done])
     }
 
     if is_goal_shut and door.touches(dungeon.goal) { continue }
-    if door.key is some(key) and verdict.reached[Int(door.from)] != verdict.reached[Int(door.to)] {
+    if door.key is some(key)
+        and verdict.accessible[Int(door.from)] != verdict.accessible[Int(door.to)] {
       opens_rooms[Int(key)] = true
     }
   }
@@ -269,14 +270,14 @@ fn fill_backward(dungeon: Dungeon, chests: [ChestId], order: Order) -> Placement
         and key_chests.count(chest => chest is none) <= passed.size + ahead.size
     }
 
-    in_reach = order.stages[keys_held].count_early(dungeon, ahead)
+    early = order.stages[keys_held].count_early(dungeon, ahead)
     proof if order.opens_goal(dungeon, chests) {
-      keeps_filling(order, keys_held, dungeon, key_chests, ahead, in_reach)
+      keeps_filling(order, keys_held, dungeon, key_chests, ahead, early)
     }
 
-    if in_reach == 0 { return none }
-    passed.append(ahead.split_off(in_reach))
-    key_chests[Int(key)] = ahead.remove(in_reach - 1)
+    if early == 0 { return none }
+    passed.append(ahead.split_off(early))
+    key_chests[Int(key)] = ahead.remove(early - 1)
   }
 
   spec unused = ahead
@@ -314,32 +315,32 @@ fn fill_rest(dungeon: Dungeon, key_chests: [ChestId?], empty: [ChestId]) -> Plac
   Placement { chests }
 }
 
-// Sorts chests by the number of keys that it takes to reach them.
+// Sorts chests by the number of keys that it takes to get to them.
 fn Order.earliest_first(self, dungeon: Dungeon, chests: [ChestId]) -> List<ChestId> {
   claim is_permutation(result, chests)
   claim if @is_growing() {
-    every stage in @stages { stage.reaches_a_prefix(dungeon, result) }
+    every stage in @stages { stage.opens_a_prefix(dungeon, result) }
   }
 
-  chests.sorted_by(chest => @keys_to_reach(dungeon.chests[chest]))
+  chests.sorted_by(chest => @keys_to_access(dungeon.chests[chest]))
 }
 
-fn Order.keys_to_reach(self, room: RoomId) -> Size {
+fn Order.keys_to_access(self, room: RoomId) -> Size {
   claim if @is_growing() {
-    every keys_held, stage in @stages { is_in(stage.reached, room) == (result <= keys_held) }
+    every keys_held, stage in @stages { is_in(stage.accessible, room) == (result <= keys_held) }
   }
 
-  @stages.partition_point(stage => stage.reached.get(Int(room)) != true)
+  @stages.partition_point(stage => stage.accessible.get(Int(room)) != true)
 }
 
-// The number of chests that this stage reaches, in a list that has those first.
+// The number of chests that this stage has access to, in a list that has those first.
 fn Stage.count_early(self, dungeon: Dungeon, chests: [ChestId]) -> Size {
   claim result <= chests.size
-  claim if @reaches_a_prefix(dungeon, chests) {
-    every at, chest in chests { has_chest(@reached, dungeon, chest) == (at < result) }
+  claim if @opens_a_prefix(dungeon, chests) {
+    every at, chest in chests { has_chest(@accessible, dungeon, chest) == (at < result) }
   }
 
-  chests.partition_point(chest => @reached[Int(dungeon.chests[chest])])
+  chests.partition_point(chest => @accessible[Int(dungeon.chests[chest])])
 }
 
 // The loose keys, beginning with the one whose door is nearest the goal. The search takes equally

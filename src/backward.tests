@@ -171,7 +171,7 @@ test "with a chest in each room, it takes a test for each key and three more" (s
   // No key is locked away. One may still lie past the goal, until exchanging brings it back.
   dungeon = samples.parsed(text)
   key_rooms = plan.placement.rooms(dungeon)
-  expect model.reachable(dungeon, key_rooms.map(room => some(room))).has_all(Set.of(key_rooms))
+  expect model.accessible(dungeon, key_rooms.map(room => some(room))).has_all(Set.of(key_rooms))
 }
 
 test "a corridor gets the only placement that finishes it" {
@@ -220,8 +220,8 @@ test "the reason for a refusal is true, and the chests aren't blamed for a room 
     beyond = model.beyond_goal(dungeon)
     given =
       dungeon.keys.map(key => some(key.pin.map(chest => dungeon.chests[chest]) else dungeon.start))
-    reached = model.reachable(dungeon, given)
-    cut_off = dungeon.required.filter(room => not reached.has(room))
+    accessible = model.accessible(dungeon, given)
+    cut_off = dungeon.required.filter(room => not accessible.has(room))
     _ = placed(text) catch Impossible(why) {
       expect match why {
         :pinned_in_start(_) => false
@@ -229,8 +229,8 @@ test "the reason for a refusal is true, and the chests aren't blamed for a room 
         :beyond_goal(name) => cut_off.any(room => dungeon.rooms[room] == name and beyond.has(room))
         :cut_off_by_pins(name) =>
           cut_off.any(room => dungeon.rooms[room] == name and not beyond.has(room))
-        :blocked_by_pins => cut_off.is_empty() and not reached.has(dungeon.goal)
-        :chests_too_late => cut_off.is_empty() and reached.has(dungeon.goal)
+        :blocked_by_pins => cut_off.is_empty() and not accessible.has(dungeon.goal)
+        :chests_too_late => cut_off.is_empty() and accessible.has(dungeon.goal)
       }
 
       named += Int(why is :cut_off_by_pins(_))
@@ -274,8 +274,8 @@ test "a full search finds what the quick one skipped" {
 }
 
 test "a wrong answer from the C tester stops the program" {
-  nowhere = Verdict { can_finish: false, reached: [true, false] }
-  everywhere = Verdict { can_finish: true, reached: [true, true] }
+  nowhere = Verdict { can_finish: false, accessible: [true, false] }
+  everywhere = Verdict { can_finish: true, accessible: [true, true] }
 
   // In the first, it rejects a good placement. In the second, it passes a key behind its own door.
   (chest, answers) = each(

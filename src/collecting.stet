@@ -1,14 +1,15 @@
 // Finds the keys that no player can collect by the time the game ends. The C tester can't tell,
 // since it carries on past the goal.
+import ./access { is_in, is_within }
 import ./dungeon { Door, Dungeon, KeyId, RoomId, is_among }
-import ./reach { are_out_of_reach, can_enter_in_time, confines_to_the_end, is_in, is_within }
+import ./reach { are_out_of_reach, can_enter_up_to_goal, confines_up_to_goal }
 
 part proofs/collecting
 
 pub fn keys_out_of_reach(dungeon: Dungeon, key_rooms: [RoomId]) -> List<KeyId> {
   claim are_out_of_reach(result, dungeon, key_rooms)
 
-  entered = rooms_in_reach(dungeon, key_rooms)
+  entered = rooms_up_to_goal(dungeon, key_rooms)
   var out_of_reach = List<KeyId>()
   for key, room in key_rooms {
     invariant every marked in out_of_reach { Int(marked) < key }
@@ -19,9 +20,9 @@ pub fn keys_out_of_reach(dungeon: Dungeon, key_rooms: [RoomId]) -> List<KeyId> {
   out_of_reach
 }
 
-fn rooms_in_reach(dungeon: Dungeon, key_rooms: [RoomId]) -> List<Bool> {
+fn rooms_up_to_goal(dungeon: Dungeon, key_rooms: [RoomId]) -> List<Bool> {
   claim every room: RoomId {
-    is_in(result, room) == can_enter_in_time(dungeon, key_rooms, room)
+    is_in(result, room) == can_enter_up_to_goal(dungeon, key_rooms, room)
   }
 
   var entered = List.filled(dungeon.rooms.size, false), open: List<RoomId> = [dungeon.start]
@@ -58,6 +59,6 @@ fn rooms_in_reach(dungeon: Dungeon, key_rooms: [RoomId]) -> List<Bool> {
     }
   }
 
-  prove confines_to_the_end(entered, dungeon, key_rooms)
+  prove confines_up_to_goal(entered, dungeon, key_rooms)
   entered
 }

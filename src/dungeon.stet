@@ -1,6 +1,6 @@
 // A dungeon as a student drew it, before any key is placed.
 import graph
-import ./reach { is_in }
+import ./access { is_in }
 
 pub type RoomId = index of Dungeon.rooms
 pub type KeyId = index of Dungeon.keys
@@ -43,7 +43,7 @@ pub fn Dungeon.new(
   Dungeon { doors: Doors(drawn, rooms.size), rooms, keys, chests, start, goal, visits, required }
 }
 
-// Says for each room whether it can be reached with all doors unlocked but the goal's room shut.
+// Says for each room whether it can be entered with all doors unlocked but the goal's room shut.
 // The other rooms are the goal, unless the player starts there, and those beyond it.
 pub fn Dungeon.before_goal(self) -> List<Bool> {
   claim is_in(result, @start) and every door in @doors.drawn {

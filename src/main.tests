@@ -687,12 +687,12 @@ test "what's printed keeps every rule" (seed: u32, amount: u8) with scenarios {
     new_miss = (reading.backtracking - target).abs()
     if old_text.contains("cuts off") {
       key_rooms = playtest.check_keys(drawing, old_text)
-      reached = model.reachable(
+      accessible = model.accessible(
         dungeon,
         dungeon.keys.map(key => dungeon.rooms.find(key_rooms[key.name]).map(at => RoomId(at))),
       )
 
-      missed = dungeon.required.filter(room => not reached.has(room))
+      missed = dungeon.required.filter(room => not accessible.has(room))
       expect old_text.contains("rooms: {missed.map(room => dungeon.rooms[room]).join(", ")}\n\n")
     } else if not old_text.contains("None of its shuffles") {
       expect new_miss <= (playtest.check_section(drawing, old_text).backtracking - target).abs()

@@ -10,24 +10,25 @@ fn has_finished(dungeon: Dungeon, visited: Set<RoomId>) -> Bool {
   visited.has_all(Set.of(dungeon.required + [dungeon.goal]))
 }
 
-pub fn reachable(dungeon: Dungeon, key_rooms: [RoomId?]) -> Set<RoomId> {
-  var reached = Set.of([dungeon.start])
+// The rooms that a player could get to, carrying on past the goal.
+pub fn accessible(dungeon: Dungeon, key_rooms: [RoomId?]) -> Set<RoomId> {
+  var entered = Set.of([dungeon.start])
   for _ in dungeon.rooms {
     for door in dungeon.doors.drawn {
-      if door.key is some(key) and not (key_rooms[Int(key)] is some(room) and reached.has(room)) {
+      if door.key is some(key) and not (key_rooms[Int(key)] is some(room) and entered.has(room)) {
         continue
       }
 
-      if is_shut(dungeon, reached, door) { continue }
-      if reached.has(door.from) or reached.has(door.to) { reached.extend([door.from, door.to]) }
+      if is_shut(dungeon, entered, door) { continue }
+      if entered.has(door.from) or entered.has(door.to) { entered.extend([door.from, door.to]) }
     }
   }
 
-  reached
+  entered
 }
 
 pub fn can_finish(dungeon: Dungeon, key_rooms: [RoomId]) -> Bool {
-  has_finished(dungeon, reachable(dungeon, key_rooms.map(room => some(room))))
+  has_finished(dungeon, accessible(dungeon, key_rooms.map(room => some(room))))
 }
 
 // The keys that aren't in the goal's room, and that a player who may never enter it can't get.
@@ -96,9 +97,9 @@ pub fn has_solution(dungeon: Dungeon) -> Bool {
 }
 
 fn can_be_completed(dungeon: Dungeon, key_rooms: [RoomId?], empty: [RoomId]) -> Bool {
-  reached = reachable(dungeon, key_rooms)
-  if has_finished(dungeon, reached) { return true }
-  next = empty.find_where(room => reached.has(room)) else return false
+  entered = accessible(dungeon, key_rooms)
+  if has_finished(dungeon, entered) { return true }
+  next = empty.find_where(room => entered.has(room)) else return false
   for key, room in key_rooms {
     if room is not none { continue }
     var with_key = copy key_rooms

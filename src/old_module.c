@@ -18,7 +18,7 @@ static void old_module_free_OldDungeon(OldDungeon *self) { ks_close((ks_dungeon 
 
 static Verdict latest_verdict(const ks_dungeon *dungeon, bool can_finish) {
   Verdict verdict = {.can_finish = can_finish};
-  stet_append(&verdict.reached, ks_reached(dungeon), ks_room_count(dungeon));
+  stet_append(&verdict.accessible, ks_reached(dungeon), ks_room_count(dungeon));
   return verdict;
 }
 

@@ -10,8 +10,8 @@ pub fn OldDoor.of(door: Door) -> OldDoor {
   OldDoor { from: Int(door.from), to: Int(door.to), key: door.key.map(key => Int(key)) else absent }
 }
 
-// `reached` says for each room whether a player could ever get there.
-pub data Verdict { can_finish: Bool, reached: List<Bool> }
+// `accessible` says for each room whether a player could get there, carrying on past the goal.
+pub data Verdict { can_finish: Bool, accessible: List<Bool> }
 
 // The last deal of a shuffle, with each key's chest.
 pub data Deal { key_chests: List<Int>, verdict: Verdict, tests: Size }

@@ -1,10 +1,11 @@
 // The old method, which reshuffles the keys until the dungeon can be finished.
+import ./access { can_enter_past_goal, can_finish }
 import ./collecting { keys_out_of_reach }
 import ./dungeon { ChestId, Dungeon, KeyId, RoomId }
 import ./old_module { Deal, OldDungeon }
 import ./placement { Placement }
 import ./plan { Plan }
-import ./reach { are_out_of_reach, can_enter, can_finish }
+import ./reach { are_out_of_reach }
 import ./tester { TestLimit }
 import ./walkthrough
 
@@ -25,7 +26,8 @@ pub spec fn CutOff.is_sound(self, dungeon: Dungeon) -> Bool {
     and not can_finish(dungeon, key_rooms)
     and are_out_of_reach(@out_of_reach, dungeon, key_rooms)
     and every room: RoomId {
-      @rooms.has(room) == (dungeon.required.has(room) and not can_enter(dungeon, key_rooms, room))
+      @rooms.has(room)
+        == (dungeon.required.has(room) and not can_enter_past_goal(dungeon, key_rooms, room))
     }
 }
 

@@ -60,7 +60,7 @@ test "a wrong answer from the C module stops the program" {
 
   // These lose a key, share a chest, move the pin, and put a key behind its own door.
   wrong: List<List<Int>> = [[0], [2, 2], [0, 1], [1, 2]]
-  verdict = Verdict { can_finish: true, reached: [true, true, true] }
+  verdict = Verdict { can_finish: true, accessible: [true, true, true] }
   OldDungeon.shuffle.answer_next(Deal { key_chests: wrong[each(0..4)], verdict, tests: 1 })
   sim.allow_panics(1)
   expect tasks.isolated(() => until_solvable(dungeon, 1, 9)) fails tasks.StopReport { .. }

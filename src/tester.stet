@@ -1,10 +1,10 @@
 // The old module's tester, with a count of its tests and a limit on them.
+import ./access { can_finish, has_ending, is_access_past_goal }
 import ./dungeon { Dungeon, RoomId }
 import ./goal_lock
 import ./old_module { OldDungeon, Verdict }
 import ./placement { Placement }
 import ./plan { Plan }
-import ./reach { can_finish, has_ending, is_reach }
 
 pub type TestLimit = Int where it >= 1, "has to be 1 or more"
 pub data OutOfTests {}
@@ -18,16 +18,16 @@ pub type Tester {
 }
   claim 0 <= @tests <= @max_tests
 
-// **What some claims assume of the C code:** each test so far has said which rooms a player could
-// get to, and whether the required rooms and the goal are among them. That takes in goal_lock.stet.
-// tester.tests compares it with a model.
+// **What some claims assume of the C code:** each test so far has said which rooms a player has
+// access to, and whether the required rooms and the goal are among them. That takes in
+// goal_lock.stet. tester.tests compares it with a model.
 pub spec fn has_been_right(dungeon: Dungeon) -> Bool {
   every Tester.test(_, key_rooms) returned verdict { is_right(verdict, dungeon, key_rooms) }
 }
 
 pub spec fn is_right(verdict: Verdict, dungeon: Dungeon, key_rooms: [RoomId?]) -> Bool {
-  is_reach(verdict.reached, dungeon, key_rooms)
-    and verdict.can_finish == has_ending(verdict.reached, dungeon)
+  is_access_past_goal(verdict.accessible, dungeon, key_rooms)
+    and verdict.can_finish == has_ending(verdict.accessible, dungeon)
 }
 
 pub fn Tester.new(dungeon: Dungeon, max_tests: TestLimit) -> Tester {
@@ -48,7 +48,7 @@ pub fn Tester.test(edit self, key_rooms: [RoomId?]) -> Verdict {
   @tests += 1
   numbers = key_rooms.map(room => room.map(id => Int(id)) else old_module.absent)
   var verdict = @loaded.test(numbers + @added_key_rooms)
-  verdict.reached.truncate(@room_count)
+  verdict.accessible.truncate(@room_count)
   verdict
 }
 

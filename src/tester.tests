@@ -7,22 +7,23 @@ test "a key behind its own door doesn't open it" {
   var tester = Tester(samples.parsed(samples.corridor(2)), 9)
   expect tester.test([RoomId(0), RoomId(1)]).can_finish
   expect tester.test([RoomId(0), RoomId(2)])
-    == Verdict { can_finish: false, reached: [true, true, false] }
-  expect tester.test([none, RoomId(0)]).reached == [true, false, false]
+    == Verdict { can_finish: false, accessible: [true, true, false] }
+  expect tester.test([none, RoomId(0)]).accessible == [true, false, false]
   expect tester.tests == 3
 }
 
-test "the goal is shut until the required rooms are in reach, and then the test goes on past it" {
+test "the goal is shut until the required rooms are accessible, and the test goes on past it" {
   drawing = "start a\ngoal z\ndoor a z\ndoor a b red\ndoor z c\nvisit b"
   var tester = Tester(samples.parsed(drawing), 9)
-  expect tester.test([RoomId(0)]) == Verdict { can_finish: true, reached: [true, true, true, true] }
+  expect tester.test([RoomId(0)])
+    == Verdict { can_finish: true, accessible: [true, true, true, true] }
   expect tester.test([RoomId(each(1, 3))])
-    == Verdict { can_finish: false, reached: [true, false, false, false] }
+    == Verdict { can_finish: false, accessible: [true, false, false, false] }
 }
 
 test "starting in the goal doesn't finish a dungeon that has a required room" {
   var tester = Tester(samples.parsed("start a\ngoal a\ndoor a b\nvisit b"), 9)
-  expect tester.test([]) == Verdict { can_finish: false, reached: [true, false] }
+  expect tester.test([]) == Verdict { can_finish: false, accessible: [true, false] }
 }
 
 test "the tester stops at its limit" {
@@ -45,10 +46,11 @@ test "the C tester agrees with a model, test after test" (seed: u32) {
       if rng.chance(0.1) { none } else { RoomId(rng.below(dungeon.rooms.size)) }
     })
 
-    reached = model.reachable(dungeon, key_rooms)
+    accessible = model.accessible(dungeon, key_rooms)
     expect tester.test(key_rooms) == Verdict {
-      can_finish: reached.has(dungeon.goal) and dungeon.required.all(room => reached.has(room)),
-      reached: List.filled_by(dungeon.rooms.size, room => reached.has(RoomId(room))),
+      can_finish: accessible.has(dungeon.goal)
+        and dungeon.required.all(room => accessible.has(room)),
+      accessible: List.filled_by(dungeon.rooms.size, room => accessible.has(RoomId(room))),
     }
   }
 }

@@ -1,11 +1,12 @@
 // Plays a dungeon. The player takes the shortest open route to the nearest key that they lack,
 // required room that they haven't entered or the goal, until they enter the goal. Its room is shut
 // while a required room is left. Ties go to the door that was drawn first.
-import ./dungeon { Door, Dungeon, RoomId, is_among }
-import ./reach {
-  can_enter, can_enter_in_time, can_finish, confines, confines_to_the_end, has_ending, is_in,
-  none_left_out, opens_from,
+import ./access {
+  can_enter_past_goal, can_finish, confines_past_goal, has_ending, is_in, none_left_out,
+  opens_past_goal,
 }
+import ./dungeon { Door, Dungeon, RoomId, is_among }
+import ./reach { can_enter_up_to_goal, confines_up_to_goal }
 
 part proofs/walkthrough
 
@@ -139,7 +140,7 @@ pub proof fn needs_a_way_through(dungeon: Dungeon, key_rooms: [RoomId], walk: Wa
   claim can_finish(dungeon, key_rooms)
 
   prove every region: List<Bool> {
-    if confines(region, dungeon, none_left_out(key_rooms)) { has_ending(region, dungeon) }
+    if confines_past_goal(region, dungeon, none_left_out(key_rooms)) { has_ending(region, dungeon) }
   } by {
     stays_inside(dungeon, key_rooms, walk.steps, region)
   }
@@ -148,7 +149,7 @@ pub proof fn needs_a_way_through(dungeon: Dungeon, key_rooms: [RoomId], walk: Wa
 pub fn Walkthrough.takes_every_key(self, dungeon: Dungeon, key_rooms: [RoomId]) -> Bool {
   proved require @solves(dungeon, key_rooms)
   claim if result {
-    every room in key_rooms { can_enter_in_time(dungeon, key_rooms, room) }
+    every room in key_rooms { can_enter_up_to_goal(dungeon, key_rooms, room) }
   }
 
   var visited = List.filled(dungeon.rooms.size, false)
@@ -160,7 +161,7 @@ pub fn Walkthrough.takes_every_key(self, dungeon: Dungeon, key_rooms: [RoomId]) 
     visited[Int(step.to)] = true
   }
 
-  proof enters_in_time(dungeon, key_rooms, @steps)
+  proof stays_in_reach(dungeon, key_rooms, @steps)
   key_rooms.all(room => room == dungeon.start or visited[Int(room)])
 }
 
@@ -176,15 +177,17 @@ pub fn play(dungeon: Dungeon, key_rooms: [RoomId]) -> Walkthrough? {
   played
 }
 
-// The required rooms that no player could enter before the goal.
+// The required rooms that no player could enter before the goal. It stays shut until they all have
+// been, so carrying on past it helps with none of them.
 pub fn cut_off_rooms(dungeon: Dungeon, key_rooms: [RoomId]) -> List<RoomId> {
   claim every room: RoomId {
-    result.has(room) == (dungeon.required.has(room) and not can_enter(dungeon, key_rooms, room))
+    result.has(room)
+      == (dungeon.required.has(room) and not can_enter_past_goal(dungeon, key_rooms, room))
   }
 
   if dungeon.required.is_empty() { return [] }  // This only saves a walk.
   player = explore(dungeon, key_rooms)
-  proof enters_only_what_it_can(dungeon, key_rooms, player.steps)
+  proof stays_accessible(dungeon, key_rooms, player.steps)
   dungeon.required.filter(room => not player.visited[Int(room)])
 }
 
@@ -240,7 +243,7 @@ spec fn Player.has_played_fair(self, dungeon: Dungeon, key_rooms: [RoomId]) -> B
 // The player has been in the goal and in each required room, unless no player could get there.
 spec fn Player.has_missed_nothing(self, dungeon: Dungeon, key_rooms: [RoomId]) -> Bool {
   (@here == dungeon.goal or not can_finish(dungeon, key_rooms)) and every room in dungeon.required {
-    @has_been_in(room) or not can_enter(dungeon, key_rooms, room)
+    @has_been_in(room) or not can_enter_past_goal(dungeon, key_rooms, room)
   }
 }
 

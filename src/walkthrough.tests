@@ -50,12 +50,13 @@ test "a shut goal is no short cut, and keeps its key" {
   expect played("start a\ngoal a\ndoor a b\nvisit b", []) == "stuck"
 }
 
-test "the rooms that are cut off are those that a model can't reach" (seed: u32) {
+test "the rooms that are cut off are those that a model has no access to" (seed: u32) {
   dungeon = samples.small_with_visits(seed)
   var rng = random.stream(seed, 1)
   key_rooms = dungeon.keys.map(_ => RoomId(rng.below(dungeon.rooms.size)))
-  reached = model.reachable(dungeon, key_rooms.map(room => some(room)))
-  expect cut_off_rooms(dungeon, key_rooms) == dungeon.required.filter(room => not reached.has(room))
+  accessible = model.accessible(dungeon, key_rooms.map(room => some(room)))
+  expect cut_off_rooms(dungeon, key_rooms)
+    == dungeon.required.filter(room => not accessible.has(room))
 }
 
 test "the player finishes whenever that's possible" (seed: u32) {
@@ -95,9 +96,9 @@ test "the player takes a model's route through a large dungeon" (seed: u32) {
   // Each key goes in a room that the earlier keys open, so the walk is a long one.
   for key in 0..dungeon.keys.size {
     so_far = List.filled_by(dungeon.keys.size, at => key_rooms.get(at))
-    key_rooms.push(rng.choice(model.reachable(dungeon, so_far).keys()) else panic("the start"))
+    key_rooms.push(rng.choice(model.accessible(dungeon, so_far).keys()) else panic("the start"))
   }
 
-  walkthrough = play(dungeon, key_rooms) else panic("every key is in reach")
+  walkthrough = play(dungeon, key_rooms) else panic("every key comes before its door")
   expect walkthrough.steps == model.walk(dungeon, key_rooms)
 }

@@ -42,7 +42,7 @@ spec fn keeps_given(placement: Placement, key_chests: [ChestId?]) -> Bool {
   every key, given in key_chests { given is none or placement.chests.get(key) == given }
 }
 
-// What a player can reach if they're given some loose keys, and find only the pinned ones.
+// What a player has access to if they're given some loose keys, and find only the pinned ones.
 
 spec fn has_chest(region: [Bool], dungeon: Dungeon, chest: ChestId) -> Bool {
   dungeon.chests.get(Int(chest)) is some(room) and is_in(region, room)
@@ -63,7 +63,7 @@ spec fn keeps_in(region: [Bool], dungeon: Dungeon, held: [KeyId]) -> Bool {
   }
 }
 
-spec fn is_reach_with(region: [Bool], dungeon: Dungeon, held: [KeyId]) -> Bool {
+spec fn is_access_with(region: [Bool], dungeon: Dungeon, held: [KeyId]) -> Bool {
   opaque
   region.size <= Size.max_items() and keeps_in(region, dungeon, held) and every other: List<Bool> {
     if keeps_in(other, dungeon, held) { is_within(region, other) }
@@ -82,13 +82,13 @@ spec fn leads_out(key: KeyId, region: [Bool], dungeon: Dungeon, doors: [Door]) -
 
 // The stage has the rooms that these keys open. If it has a key to try, it has a chest for it.
 spec fn Stage.is_true(self, dungeon: Dungeon, chests: [ChestId], held: [KeyId]) -> Bool {
-  is_reach_with(@reached, dungeon, held)
+  is_access_with(@accessible, dungeon, held)
     and (every key in @untried { not held.has(key) })
     and (@untried.is_empty() or @has_chests(dungeon, chests, held.size + 1))
 }
 
 spec fn Stage.has_chests(self, dungeon: Dungeon, chests: [ChestId], wanted: Int) -> Bool {
-  chests_in(@reached, dungeon, chests) >= wanted
+  chests_in(@accessible, dungeon, chests) >= wanted
 }
 
 spec fn chests_in(region: [Bool], dungeon: Dungeon, chests: [ChestId]) -> Int {
@@ -108,22 +108,24 @@ spec fn Order.is_true(self, dungeon: Dungeon, chests: [ChestId]) -> Bool {
 spec fn Order.opens_goal(self, dungeon: Dungeon, chests: [ChestId]) -> Bool {
   @is_true(dungeon, chests)
     and @stages.size == @keys.size + 1
-    and has_ending(@stages[@keys.size].reached, dungeon)
+    and has_ending(@stages[@keys.size].accessible, dungeon)
 }
 
 spec fn Order.is_growing(self) -> Bool {
   every later in 0..@stages.size {
-    every earlier in 0..later { is_within(@stages[earlier].reached, @stages[later].reached) }
+    every earlier in 0..later {
+      is_within(@stages[earlier].accessible, @stages[later].accessible)
+    }
   }
 }
 
 // Filling the chests.
 
-spec fn Stage.reaches_a_prefix(self, dungeon: Dungeon, chests: [ChestId]) -> Bool {
+spec fn Stage.opens_a_prefix(self, dungeon: Dungeon, chests: [ChestId]) -> Bool {
   every later in 0..chests.size {
     every earlier in 0..later {
-      if has_chest(@reached, dungeon, chests[later]) {
-        has_chest(@reached, dungeon, chests[earlier])
+      if has_chest(@accessible, dungeon, chests[later]) {
+        has_chest(@accessible, dungeon, chests[earlier])
       }
     }
   }
@@ -141,13 +143,13 @@ spec fn Order.is_filled_from(
   opaque
   @stages.size == @keys.size + 1
     and first <= ahead.size
-    and (every stage in @stages { stage.reaches_a_prefix(dungeon, ahead) })
+    and (every stage in @stages { stage.opens_a_prefix(dungeon, ahead) })
     and every n, key in @keys {
       Int(key) < key_chests.size
         and if n < first {
-          key_chests[Int(key)] is none and has_chest(@stages[n].reached, dungeon, ahead[n])
+          key_chests[Int(key)] is none and has_chest(@stages[n].accessible, dungeon, ahead[n])
         } else {
-          key_chests[Int(key)] is some(chest) and has_chest(@stages[n].reached, dungeon, chest)
+          key_chests[Int(key)] is some(chest) and has_chest(@stages[n].accessible, dungeon, chest)
         }
     }
 }
@@ -157,28 +159,28 @@ proof fn stages_grow(order: Order, dungeon: Dungeon, chests: [ChestId]) {
   claim order.is_growing()
 }
 
-proof fn reaches_nth(stage: Stage, dungeon: Dungeon, chests: [ChestId], sorted: [ChestId], n: Int) {
-  require is_permutation(sorted, chests), stage.reaches_a_prefix(dungeon, sorted)
+proof fn opens_nth(stage: Stage, dungeon: Dungeon, chests: [ChestId], sorted: [ChestId], n: Int) {
+  require is_permutation(sorted, chests), stage.opens_a_prefix(dungeon, sorted)
   require n >= 0, stage.has_chests(dungeon, chests, n + 1)
-  claim n < sorted.size and has_chest(stage.reached, dungeon, sorted[n])
+  claim n < sorted.size and has_chest(stage.accessible, dungeon, sorted[n])
 
-  prove sorted[..n].count(chest => has_chest(stage.reached, dungeon, chest)) <= n
+  prove sorted[..n].count(chest => has_chest(stage.accessible, dungeon, chest)) <= n
 }
 
 proof fn begins_filling(order: Order, dungeon: Dungeon, chests: [ChestId], sorted: [ChestId]) {
   require order.opens_goal(dungeon, chests), every key in order.keys { dungeon.is_loose(key) }
   require is_permutation(sorted, chests)
   require if order.is_growing() {
-    every stage in order.stages { stage.reaches_a_prefix(dungeon, sorted) }
+    every stage in order.stages { stage.opens_a_prefix(dungeon, sorted) }
   }
 
   claim order.is_filled_from(order.keys.size, dungeon, dungeon.keys.map(key => key.pin), sorted)
 
   stages_grow(order, dungeon, chests)
   prove every n in 0..order.keys.size {
-    n < sorted.size and has_chest(order.stages[n].reached, dungeon, sorted[n])
+    n < sorted.size and has_chest(order.stages[n].accessible, dungeon, sorted[n])
   } by {
-    reaches_nth(order.stages[n], dungeon, chests, sorted, n)
+    opens_nth(order.stages[n], dungeon, chests, sorted, n)
   }
 }
 
@@ -188,22 +190,22 @@ proof fn keeps_filling(
   dungeon: Dungeon,
   key_chests: [ChestId?],
   ahead: [ChestId],
-  in_reach: Int,
+  early: Int,
 ) {
   require 0 <= n < order.keys.size, n < order.stages.size, order.keys.all_distinct(key => key)
-  require order.is_filled_from(n + 1, dungeon, key_chests, ahead), in_reach <= ahead.size
-  require if order.stages[n].reaches_a_prefix(dungeon, ahead) {
+  require order.is_filled_from(n + 1, dungeon, key_chests, ahead), early <= ahead.size
+  require if order.stages[n].opens_a_prefix(dungeon, ahead) {
     every at, chest in ahead {
-      has_chest(order.stages[n].reached, dungeon, chest) == (at < in_reach)
+      has_chest(order.stages[n].accessible, dungeon, chest) == (at < early)
     }
   }
 
-  claim in_reach > n and key_chests.get(Int(order.keys[n])) is some(none)
+  claim early > n and key_chests.get(Int(order.keys[n])) is some(none)
   claim order.is_filled_from(
     n,
     dungeon,
-    key_chests.with_item_at(Int(order.keys[n]), ahead[in_reach - 1]),
-    ahead[..in_reach - 1],
+    key_chests.with_item_at(Int(order.keys[n]), ahead[early - 1]),
+    ahead[..early - 1],
   )
 }
 
@@ -223,14 +225,14 @@ proof fn is_finishable(
   claim can_finish(dungeon, key_rooms)
 
   prove every region: List<Bool> {
-    if confines(region, dungeon, none_left_out(key_rooms)) { has_ending(region, dungeon) }
+    if confines_past_goal(region, dungeon, none_left_out(key_rooms)) { has_ending(region, dungeon) }
   } by {
-    reaches_stage(order, dungeon, chests, placement, region, order.keys.size)
+    gets_to_stage(order, dungeon, chests, placement, region, order.keys.size)
   }
 }
 
 // A player who finds each key in the stage before it gets to every stage in turn.
-proof fn reaches_stage(
+proof fn gets_to_stage(
   order: Order,
   dungeon: Dungeon,
   chests: [ChestId],
@@ -243,15 +245,16 @@ proof fn reaches_stage(
   require order.is_true(dungeon, chests), 0 <= last < order.stages.size
   require placement.fits(dungeon)
   require every n, key in order.keys {
-    key_rooms.get(Int(key)) is some(room) and is_in(order.stages[n].reached, room)
+    key_rooms.get(Int(key)) is some(room) and is_in(order.stages[n].accessible, room)
   }
 
-  require confines(region, dungeon, none_left_out(key_rooms)), region.size <= Size.max_items()
+  require confines_past_goal(region, dungeon, none_left_out(key_rooms)),
+    region.size <= Size.max_items()
 
-  claim every n in 0..last + 1 { is_within(order.stages[n].reached, region) }
+  claim every n in 0..last + 1 { is_within(order.stages[n].accessible, region) }
 
   if last > 0 {
-    reaches_stage(order, dungeon, chests, placement, region, last - 1)
+    gets_to_stage(order, dungeon, chests, placement, region, last - 1)
   }
 
   prove every key in order.keys[..last] {

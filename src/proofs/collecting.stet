@@ -10,7 +10,7 @@ spec fn has_no_false_room(
   waiting: [List<RoomId>],
 ) -> Bool {
   every region: List<Bool> {
-    if confines_to_the_end(region, dungeon, key_rooms) {
+    if confines_up_to_goal(region, dungeon, key_rooms) {
       is_within(entered, region)
         and (every room in open { is_in(region, room) })
         and every key_room: RoomId {

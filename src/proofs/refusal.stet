@@ -68,7 +68,8 @@ proof fn is_blocked(dungeon: Dungeon, keys: [KeyId], region: List<Bool>) {
 // goal, or that some placement which finishes has in the rooms that they open.
 spec fn has_hope(dungeon: Dungeon, held: [KeyId]) -> Bool {
   opaque
-  are_enough(dungeon, held) or any placement: Placement { lies_in_reach(placement, dungeon, held) }
+  are_enough(dungeon, held)
+    or any placement: Placement { makes_accessible(placement, dungeon, held) }
 }
 
 spec fn are_enough(dungeon: Dungeon, held: [KeyId]) -> Bool {
@@ -77,7 +78,7 @@ spec fn are_enough(dungeon: Dungeon, held: [KeyId]) -> Bool {
   }
 }
 
-spec fn lies_in_reach(placement: Placement, dungeon: Dungeon, held: [KeyId]) -> Bool {
+spec fn makes_accessible(placement: Placement, dungeon: Dungeon, held: [KeyId]) -> Bool {
   finishes(placement, dungeon) and every region: List<Bool> {
     if keeps_in(region, dungeon, held) {
       every key in held { puts_inside(placement, key, dungeon, region) }
@@ -126,66 +127,66 @@ proof fn passes_hope_on(
 ) {
   require are_loose_keys(keys, dungeon), are_free_chests(chests, dungeon)
   require held.all_distinct(key => key), every key in held { keys.has(key) }
-  require is_reach_with(stage.reached, dungeon, held)
+  require is_access_with(stage.accessible, dungeon, held)
   require if stage.has_chests(dungeon, chests, held.size + 1) {
     every key in keys {
-      if leads_out(key, stage.reached, dungeon, dungeon.doors.drawn) { stage.untried.has(key) }
+      if leads_out(key, stage.accessible, dungeon, dungeon.doors.drawn) { stage.untried.has(key) }
     }
   }
 
   claim if has_hope(dungeon, held) {
     stage.has_hope_left(dungeon, held)
-      or (has_ending(stage.reached, dungeon) and stage.untried.is_empty())
+      or (has_ending(stage.accessible, dungeon) and stage.untried.is_empty())
   }
 
   // Once the goal is open, every larger set of keys opens it too, so only the other case needs
   // steps.
-  if not has_ending(stage.reached, dungeon) {
+  if not has_ending(stage.accessible, dungeon) {
     prove every placement: Placement {
-      if lies_in_reach(placement, dungeon, held) { stage.has_hope_left(dungeon, held) }
+      if makes_accessible(placement, dungeon, held) { stage.has_hope_left(dungeon, held) }
     } by {
-      has_a_way_out(dungeon, placement, held, stage.reached)
+      has_a_way_out(dungeon, placement, held, stage.accessible)
       prove every key: KeyId {
-        if is_way_out(key, dungeon, placement, held, stage.reached) {
+        if is_way_out(key, dungeon, placement, held, stage.accessible) {
           stage.untried.has(key) and has_hope(dungeon, held + [key])
         }
       } by {
-        follows_placement(dungeon, chests, placement, held, key, stage.reached)
+        follows_placement(dungeon, chests, placement, held, key, stage.accessible)
       }
     }
   }
 }
 
-proof fn one_more_key(dungeon: Dungeon, held: [KeyId], key: KeyId, reached: [Bool]) {
-  require is_reach_with(reached, dungeon, held)
+proof fn one_more_key(dungeon: Dungeon, held: [KeyId], key: KeyId, accessible: [Bool]) {
+  require is_access_with(accessible, dungeon, held)
   claim every region: List<Bool> {
     if keeps_in(region, dungeon, held + [key]) {
-      keeps_in(region, dungeon, held) and is_within(reached, region)
+      keeps_in(region, dungeon, held) and is_within(accessible, region)
     }
   }
 }
 
-// Taking a key that the placement has in reach keeps the hope, and there's a chest for it.
+// Taking a key that the placement makes accessible keeps the hope, and there's a chest for it.
 proof fn follows_placement(
   dungeon: Dungeon,
   chests: [ChestId],
   placement: Placement,
   held: [KeyId],
   key: KeyId,
-  reached: List<Bool>,
+  accessible: List<Bool>,
 ) {
-  require are_free_chests(chests, dungeon), is_reach_with(reached, dungeon, held)
+  require are_free_chests(chests, dungeon), is_access_with(accessible, dungeon, held)
   require held.all_distinct(each => each), every each in held { dungeon.is_loose(each) }
-  require lies_in_reach(placement, dungeon, held),
-    is_way_out(key, dungeon, placement, held, reached)
-  claim has_hope(dungeon, held + [key]) and chests_in(reached, dungeon, chests) > held.size
+  require makes_accessible(placement, dungeon, held),
+    is_way_out(key, dungeon, placement, held, accessible)
+  claim has_hope(dungeon, held + [key]) and chests_in(accessible, dungeon, chests) > held.size
 
-  one_more_key(dungeon, held, key, reached)
+  one_more_key(dungeon, held, key, accessible)
   loose_keys_are_in_free_chests(dungeon, placement)
   needs_a_chest_each(
     dungeon,
     placement,
     held + [key],
-    chests.filter(chest => has_chest(reached, dungeon, chest)),
+    chests.filter(chest => has_chest(accessible, dungeon, chest)),
   )
 }

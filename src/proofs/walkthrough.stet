@@ -2,7 +2,8 @@
 part of walkthrough
 
 proof fn stays_inside(dungeon: Dungeon, key_rooms: [RoomId], steps: [Door], region: [Bool]) {
-  require is_legal(dungeon, key_rooms, steps), confines(region, dungeon, none_left_out(key_rooms))
+  require is_legal(dungeon, key_rooms, steps),
+    confines_past_goal(region, dungeon, none_left_out(key_rooms))
   claim every step in steps { is_in(region, step.to) }
 
   if not steps.is_empty() {
@@ -10,26 +11,26 @@ proof fn stays_inside(dungeon: Dungeon, key_rooms: [RoomId], steps: [Door], regi
   }
 }
 
-proof fn enters_only_what_it_can(dungeon: Dungeon, key_rooms: [RoomId], steps: [Door]) {
+proof fn stays_accessible(dungeon: Dungeon, key_rooms: [RoomId], steps: [Door]) {
   require is_legal(dungeon, key_rooms, steps)
   claim every region: List<Bool> {
-    if confines(region, dungeon, none_left_out(key_rooms)) {
+    if confines_past_goal(region, dungeon, none_left_out(key_rooms)) {
       every step in steps { is_in(region, step.to) }
     }
   }
 }
 
-proof fn enters_in_time(dungeon: Dungeon, key_rooms: [RoomId], steps: [Door]) {
+proof fn stays_in_reach(dungeon: Dungeon, key_rooms: [RoomId], steps: [Door]) {
   require is_legal(dungeon, key_rooms, steps)
   claim has_visited(dungeon.start, steps, dungeon.goal)
     == (room_after(dungeon.start, steps) == dungeon.goal)
   claim every region: List<Bool> {
-    if confines_to_the_end(region, dungeon, key_rooms) {
+    if confines_up_to_goal(region, dungeon, key_rooms) {
       every step in steps { is_in(region, step.to) }
     }
   }
 
-  if not steps.is_empty() { enters_in_time(dungeon, key_rooms, steps[..steps.size - 1]) }
+  if not steps.is_empty() { stays_in_reach(dungeon, key_rooms, steps[..steps.size - 1]) }
 }
 
 // A player in the goal's room has been in every required room, or else began there and is shut in.
@@ -213,7 +214,7 @@ proof fn is_stuck(search: Search) {
   Search { player, dungeon, key_rooms, entered_by, .. } = search
   region = entered_by.map(entry => entry is not none).with_item_at(Int(player.here), true)
   can_walk_back(dungeon, key_rooms, player.steps, region)
-  prove confines(region, dungeon, none_left_out(key_rooms))
+  prove confines_past_goal(region, dungeon, none_left_out(key_rooms))
 }
 
 // No stop is nearer than the first one that comes to the front of the queue.
