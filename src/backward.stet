@@ -20,24 +20,11 @@ part proofs/backward, proofs/refusal
 
 // The reasons that no placement can finish a dungeon.
 pub type Impossible =
-  | pinned_in_start(key: Text)  // This is only a reason if the start has to be empty.
   | too_few_chests
   | beyond_goal(room: Text)
   | cut_off_by_pins(room: Text)
   | blocked_by_pins
   | chests_too_late
-
-pub fn Impossible.reason(self) -> Text {
-  even_so = "even for a player who has all the others"
-  match self {
-    :pinned_in_start(key) => "the {key} key is pinned in the start room"
-    :too_few_chests => "it has more keys than chests"
-    :beyond_goal(room) => "the required room {room} is beyond the goal"
-    :cut_off_by_pins(room) => "the pinned keys cut off the required room {room}, {even_so}"
-    :blocked_by_pins => "the pinned keys block the goal, {even_so}"
-    :chests_too_late => "too few of its chests come before the locked doors"
-  }
-}
 
 // **No placement finishes this dungeon.**
 pub spec fn is_impossible(dungeon: Dungeon) -> Bool {

@@ -224,7 +224,6 @@ test "the reason for a refusal is true, and the chests aren't blamed for a room 
     cut_off = dungeon.required.filter(room => not accessible.has(room))
     _ = placed(text) catch Impossible(why) {
       expect match why {
-        :pinned_in_start(_) => false
         :too_few_chests => dungeon.keys.size > dungeon.chests.size
         :beyond_goal(name) => cut_off.any(room => dungeon.rooms[room] == name and beyond.has(room))
         :cut_off_by_pins(name) =>

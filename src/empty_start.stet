@@ -1,5 +1,5 @@
 // Keeps keys out of the start room, by taking its chests away before either method sees them.
-import ./backward { Impossible, finishes, is_impossible }
+import ./backward { finishes, is_impossible }
 import ./dungeon { ChestId, Dungeon }
 import ./placement { Placement }
 
@@ -16,6 +16,8 @@ pub spec fn is_ruled_out(drawn: Dungeon) -> Bool {
 }
 
 // A pinned key never moves, so one in the start leaves no placement to look for.
+pub data PinnedInStart { key: Text }
+
 pub fn clear(drawn: Dungeon) -> Dungeon {
   claim if succeeds {
     result.has_layout_of(drawn)
@@ -26,7 +28,7 @@ pub fn clear(drawn: Dungeon) -> Dungeon {
   claim if fails or is_impossible(result) { is_ruled_out(drawn) }
 
   if drawn.keys.first_where(key => drawn.is_pinned_in_start(key)) is some(key) {
-    fail Impossible.pinned_in_start(key.name)
+    fail PinnedInStart { key: key.name }
   }
 
   cleared = drawn.without_start_chests()

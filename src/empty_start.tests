@@ -22,8 +22,8 @@ test "a pinned key keeps its room and its own chest" {
 }
 
 test "a key that's pinned in the start is named" {
-  expect chests_left("{hall}pin red b\npin gold a") fails Impossible.pinned_in_start("gold")
-  expect chests_left("{hall}pin gold a\npin red a") fails Impossible.pinned_in_start("red")
+  expect chests_left("{hall}pin red b\npin gold a") fails PinnedInStart { key: "gold" }
+  expect chests_left("{hall}pin gold a\npin red a") fails PinnedInStart { key: "red" }
 }
 
 // Each key's room, in every placement that finishes.
@@ -34,5 +34,5 @@ fn solved_rooms(dungeon: Dungeon) -> List<List<RoomId>> {
 test "the solutions that are left are just those with an empty start" (seed: u32) {
   drawn = each(samples.small(seed), samples.small_with_visits(seed))
   wanted = solved_rooms(drawn).filter(rooms => not rooms.has(drawn.start))
-  expect (solved_rooms(clear(drawn)) catch Impossible(_) { [] }) == wanted
+  expect (solved_rooms(clear(drawn)) catch PinnedInStart(_) { [] }) == wanted
 }

@@ -9,6 +9,7 @@ import ./comparison
 import ./dungeon_file
 import ./empty_start
 import ./plan { Target }
+import ./refusal
 import ./report
 import ./tester { OutOfTests, TestLimit, has_been_right }
 
@@ -65,8 +66,9 @@ fn main() -> u8 {
     return match failure {
       io.Error(error) => report_error(2, "{error}")
       dungeon_file.Mistake(mistake) => report_error(2, "{mistake}")
-      backward.Impossible(why) =>
-        report_error(1, "no placement can finish this dungeon: {why.reason()}{advice}")
+      empty_start.PinnedInStart(pinned) =>
+        report_error(1, refusal.for_pinned_in_start(pinned) + advice)
+      backward.Impossible(why) => report_error(1, refusal.for_impossible(why) + advice)
       OutOfTests(_) => report_error(3, out_of_tests_advice + advice)
     }
   }
