@@ -16,16 +16,13 @@ static OldDungeon *old_module_OldDungeon_open(int64_t room_count, int64_t key_co
 
 static void old_module_free_OldDungeon(OldDungeon *self) { ks_close((ks_dungeon *)self); }
 
-static Verdict latest_verdict(const ks_dungeon *dungeon, bool can_finish) {
-  Verdict verdict = {.can_finish = can_finish};
-  stet_append(&verdict.accessible, ks_reached(dungeon), ks_room_count(dungeon));
-  return verdict;
-}
-
 static Verdict old_module_OldDungeon_test(OldDungeon *self, IntSlice key_rooms) {
   ks_dungeon *dungeon = (ks_dungeon *)self;
   if ((int64_t)key_rooms.size != ks_key_count(dungeon)) abort();
-  return latest_verdict(dungeon, ks_test(dungeon, key_rooms.data));
+
+  Verdict verdict = {.can_finish = ks_test(dungeon, key_rooms.data)};
+  stet_append(&verdict.accessible, ks_reached(dungeon), ks_room_count(dungeon));
+  return verdict;
 }
 
 static Deal old_module_OldDungeon_shuffle(OldDungeon *self, IntSlice chest_rooms, IntSlice pins,
@@ -34,8 +31,7 @@ static Deal old_module_OldDungeon_shuffle(OldDungeon *self, IntSlice chest_rooms
   if ((int64_t)pins.size != ks_key_count(dungeon)) abort();
 
   Deal deal = {.key_chests = {.data = stet_allocate(pins.size * sizeof(int64_t)), .size = pins.size}};
-  bool can_finish = ks_shuffle(dungeon, chest_rooms.data, chest_rooms.size, pins.data, seed, max_tests,
+  deal.has_passed = ks_shuffle(dungeon, chest_rooms.data, chest_rooms.size, pins.data, seed, max_tests,
                                deal.key_chests.data, &deal.tests);
-  deal.verdict = latest_verdict(dungeon, can_finish);
   return deal;
 }

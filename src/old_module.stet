@@ -13,8 +13,8 @@ pub fn OldDoor.of(door: Door) -> OldDoor {
 // `accessible` says for each room whether a player could get there, carrying on past the goal.
 pub data Verdict { can_finish: Bool, accessible: List<Bool> }
 
-// The last deal of a shuffle, with each key's chest.
-pub data Deal { key_chests: List<Int>, verdict: Verdict, tests: Size }
+// The last deal of a shuffle, with each key's chest, and whether the tester passed it.
+pub data Deal { key_chests: List<Int>, has_passed: Bool, tests: Size }
 
 // A dungeon's rooms and doors, kept in C so that a test only has to send the keys.
 pub foreign type OldDungeon

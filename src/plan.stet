@@ -1,7 +1,6 @@
 // A placement that can be finished, with the walkthrough that shows it.
 import ./collecting { keys_out_of_reach }
 import ./dungeon { Dungeon, KeyId }
-import ./old_module { Verdict }
 import ./placement { Placement }
 import ./reach { are_out_of_reach }
 import ./walkthrough { Walkthrough }
@@ -22,13 +21,11 @@ pub spec fn Plan.is_sound(self, dungeon: Dungeon) -> Bool {
     and are_out_of_reach(@out_of_reach, dungeon, key_rooms)
 }
 
-// Takes the tester's verdict on this placement, and returns none if it can't be finished.
-pub fn Plan.of(dungeon: Dungeon, placement: Placement, verdict: Verdict) -> Plan? {
+// Plays a placement that the C tester has passed.
+pub fn Plan.of(dungeon: Dungeon, placement: Placement) -> Plan {
   proved require placement.fits(dungeon)
-  claim (result is not none) == verdict.can_finish
-  claim if result is some(plan) { plan.placement == placement and plan.is_sound(dungeon) }
+  claim result.placement == placement and result.is_sound(dungeon)
 
-  if not verdict.can_finish { return none }
   key_rooms = placement.rooms(dungeon)
   played = walkthrough.play(dungeon, key_rooms)
     else panic("the C tester passed a placement that can't be finished")

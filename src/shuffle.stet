@@ -44,12 +44,12 @@ spec fn Shuffled.is_from(self, deal: Deal) -> Bool {
   @tests == deal.tests and match @outcome {
     :finished(plan) => is_passed(plan.placement, deal)
     :cut_off(cut_off) => is_passed(cut_off.placement, deal)
-    :out_of_tests => not deal.verdict.can_finish
+    :out_of_tests => not deal.has_passed
   }
 }
 
 spec fn is_passed(placement: Placement, deal: Deal) -> Bool {
-  deal.verdict.can_finish and placement.chests.map(chest => Int(chest)) == deal.key_chests
+  deal.has_passed and placement.chests.map(chest => Int(chest)) == deal.key_chests
 }
 
 pub fn until_solvable(dungeon: Dungeon, seed: u32, max_tests: TestLimit) -> Shuffled {
@@ -66,7 +66,7 @@ pub fn until_solvable(dungeon: Dungeon, seed: u32, max_tests: TestLimit) -> Shuf
 }
 
 fn outcome_of(dungeon: Dungeon, deal: Deal) -> Outcome {
-  if not deal.verdict.can_finish { return :out_of_tests }
+  if not deal.has_passed { return :out_of_tests }
   placement = Placement.checked(dungeon, deal.key_chests.map(chest => ChestId(chest)))
     else panic("the C shuffle lost a key, filled a chest twice or moved a pin")
 
@@ -77,6 +77,6 @@ fn outcome_of(dungeon: Dungeon, deal: Deal) -> Outcome {
     return :cut_off(CutOff { placement, rooms, out_of_reach })
   }
 
-  // The goal opens, so the verdict on the dungeon without required rooms is true of this one.
-  :finished(Plan.of(dungeon, placement, deal.verdict) else panic("the verdict passed it"))
+  // The C shuffle knows nothing of required rooms, but none is cut off, so the goal opens.
+  :finished(Plan.of(dungeon, placement))
 }

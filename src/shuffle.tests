@@ -1,7 +1,7 @@
 import sim
 import tasks
 import ./model
-import ./old_module { Deal, OldDungeon, OldModule, Verdict }
+import ./old_module { Deal, OldDungeon, OldModule }
 import ./samples
 
 test "the shuffle solves a small dungeon if anything does" (seed: u32) {
@@ -60,8 +60,7 @@ test "a wrong answer from the C module stops the program" {
 
   // These lose a key, share a chest, move the pin, and put a key behind its own door.
   wrong: List<List<Int>> = [[0], [2, 2], [0, 1], [1, 2]]
-  verdict = Verdict { can_finish: true, accessible: [true, true, true] }
-  OldDungeon.shuffle.answer_next(Deal { key_chests: wrong[each(0..4)], verdict, tests: 1 })
+  OldDungeon.shuffle.answer_next(Deal { key_chests: wrong[each(0..4)], has_passed: true, tests: 1 })
   sim.allow_panics(1)
   expect tasks.isolated(() => until_solvable(dungeon, 1, 9)) fails tasks.StopReport { .. }
 }

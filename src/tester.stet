@@ -55,10 +55,18 @@ pub fn Tester.test(edit self, key_rooms: [RoomId?]) -> Verdict {
 // Uses one test, and returns none if the placement can't be finished.
 pub fn Tester.try_placement(edit self, dungeon: Dungeon, placement: Placement) -> Plan? {
   proved require placement.fits(dungeon)
-  claim if succeeds and result is some(plan) { plan.is_sound(dungeon) }
+  claim if succeeds and result is some(plan) {
+    plan.placement == placement and plan.is_sound(dungeon)
+  }
+
+  claim every Tester.test returned verdict {
+    succeeds and (result is not none) == verdict.can_finish
+  }
+
   claim if succeeds and has_been_right(dungeon) {
     (result is not none) == can_finish(dungeon, placement.key_rooms(dungeon))
   }
 
-  Plan.of(dungeon, placement, @test(placement.rooms(dungeon).map(room => some(room))))
+  has_passed = @test(placement.rooms(dungeon).map(room => some(room))).can_finish
+  if has_passed { Plan.of(dungeon, placement) } else { none }
 }
