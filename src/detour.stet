@@ -1,23 +1,17 @@
 // Guesses exchanges that spare the player a detour. A poor guess only costs a test.
 import random
 import ./dungeon { ChestId, Dungeon, KeyId, RoomId }
+import ./movable { Movable }
 import ./placement { Placement }
 import ./plan { Plan }
 
 // Picks a key that lies off the way to the goal, and moves it onto the way to its door, as late as
 // it can. If that displaces a key, that one is moved in the same way. Returns none if no key moved.
-pub fn draw_cut(
-  dungeon: Dungeon,
-  plan: Plan,
-  keys: [KeyId],
-  chests: [ChestId],
-  edit rng: random.Rng,
-) -> Placement? {
-  proved require plan.placement.fits(dungeon)
-  proved require every key in keys { dungeon.is_loose(key) }
-  proved require every chest in chests { dungeon.is_free(chest) }
-  claim if result is some(placement) { placement.fits(dungeon) }
+pub fn draw_cut(movable: Movable, plan: Plan, edit rng: random.Rng) -> Placement? {
+  proved require plan.placement.fits(movable.dungeon)
+  claim if result is some(placement) { placement.fits(movable.dungeon) }
 
+  Movable { dungeon, keys, chests } = movable
   ways = Ways(dungeon, plan)
   to_goal = ways.steps_to(dungeon.goal)
   key_rooms = plan.placement.rooms(dungeon)
@@ -86,7 +80,10 @@ fn Ways.chest_before_door(
   }
 
   steps = @steps_to(@door_rooms[Int(key)])
-  chests
-    .filter(chest => not is_taken[Int(chest)] and steps[Int(dungeon.chests[chest])] is not none)
-    .min_by(chest => steps[Int(dungeon.chests[chest])] else panic("it's on the way"))
+  on_the_way = chests.filter_map(chest => {
+    if is_taken[Int(chest)] { return none }
+    (chest, try steps[Int(dungeon.chests[chest])])
+  })
+
+  on_the_way.min_by(((_, steps_to_door)) => steps_to_door)?.0
 }

@@ -1,7 +1,8 @@
 // Exchanges keys between chests to bring the backtracking toward a target.
 import random
 import ./detour
-import ./dungeon { ChestId, Dungeon, KeyId }
+import ./dungeon { Dungeon }
+import ./movable { Movable }
 import ./old_module { OldDungeon }
 import ./placement { Placement }
 import ./plan { Plan, Target }
@@ -27,17 +28,17 @@ pub fn approach(
   claim tester.tests == old tester.tests + OldDungeon.test.calls.size
 
   // Each draw uses a test before the next is made, so the limit on tests also limits the work.
-  claim before draw(_, _, _, _, _, _) { draw.calls.size <= OldDungeon.test.calls.size }
+  claim before draw(_, _, _, _) { draw.calls.size <= OldDungeon.test.calls.size }
 
-  keys = dungeon.loose_keys()
-  chests = dungeon.free_chests()
+  movable = Movable.of(dungeon)
+  chests = movable.chests
   if chests.all(chest => dungeon.chests[chest] == dungeon.chests[chests[0]]) { return first }
 
-  patience = draws_per_exchange * keys.size * chests.size
+  patience = draws_per_exchange * movable.keys.size * chests.size
   var rng = random.new(seed), current = first, best = first, draws_since_gain = 0
   while flaws(best, target) > (0, 0) and draws_since_gain < patience {
     draws_since_gain += 1
-    placement = draw(dungeon, target, current, keys, chests, edit rng)
+    placement = draw(movable, target, current, edit rng)
     tested = tester.try_placement(dungeon, placement) catch OutOfTests(_) { break }
     candidate = tested else continue
     if candidate.out_of_reach.size > current.out_of_reach.size { continue }
@@ -55,42 +56,26 @@ pub fn approach(
 
 // Few exchanges cut a detour and many add one, so by chance alone, a long dungeon would never come
 // down to a low target.
-fn draw(
-  dungeon: Dungeon,
-  target: Target,
-  from: Plan,
-  keys: [KeyId],
-  chests: [ChestId],
-  edit rng: random.Rng,
-) -> Placement {
-  proved require from.placement.fits(dungeon)
-  proved require every key in keys { dungeon.is_loose(key) }
-  proved require every chest in chests { dungeon.is_free(chest) }
-  claim result.fits(dungeon)
+fn draw(movable: Movable, target: Target, from: Plan, edit rng: random.Rng) -> Placement {
+  proved require from.placement.fits(movable.dungeon)
+  claim result.fits(movable.dungeon)
 
   if from.walkthrough.backtracking > target
       and rng.chance(chance_of_cutting_a_detour)
-      and detour.draw_cut(dungeon, from, keys, chests, edit rng) is some(placement) {
+      and detour.draw_cut(movable, from, edit rng) is some(placement) {
     return placement
   }
 
-  draw_exchanges(dungeon, from.placement, keys, chests, edit rng)
+  draw_exchanges(movable, from.placement, edit rng)
 }
 
 // Moves a loose key to a random chest in another room, in exchange for what's there. It sometimes
 // does that several times, since keys that depend on each other may only be able to move together.
-fn draw_exchanges(
-  dungeon: Dungeon,
-  from: Placement,
-  keys: [KeyId],
-  chests: [ChestId],
-  edit rng: random.Rng,
-) -> Placement {
-  proved require from.fits(dungeon)
-  proved require every key in keys { dungeon.is_loose(key) }
-  proved require every chest in chests { dungeon.is_free(chest) }
-  claim result.fits(dungeon)
+fn draw_exchanges(movable: Movable, from: Placement, edit rng: random.Rng) -> Placement {
+  proved require from.fits(movable.dungeon)
+  claim result.fits(movable.dungeon)
 
+  Movable { dungeon, keys, chests } = movable
   var placement = from
   loop {
     key = keys[rng.below(keys.size)]
