@@ -3,12 +3,17 @@
 import ./access { is_in, is_within }
 import ./dungeon { Door, Dungeon, KeyId, RoomId, is_among }
 import ./reach { are_out_of_reach, can_enter_up_to_goal, confines_up_to_goal }
+import ./walkthrough { has_visited, is_legal, room_after }
 
 part proofs/collecting
 
-pub fn keys_out_of_reach(dungeon: Dungeon, key_rooms: [RoomId]) -> List<KeyId> {
+// `walk` is any that the caller already has. It can save time, but never changes the answer.
+pub fn keys_out_of_reach(dungeon: Dungeon, key_rooms: [RoomId], walk: [Door] = []) -> List<KeyId> {
+  proved require is_legal(dungeon, key_rooms, walk)
   claim are_out_of_reach(result, dungeon, key_rooms)
 
+  // Exchanging asks this for each test, so it's worth saving the search.
+  if takes_every_key(dungeon, key_rooms, walk) { return [] }
   entered = rooms_up_to_goal(dungeon, key_rooms)
   var out_of_reach = List<KeyId>()
   for key, room in key_rooms {
@@ -18,6 +23,25 @@ pub fn keys_out_of_reach(dungeon: Dungeon, key_rooms: [RoomId]) -> List<KeyId> {
   }
 
   out_of_reach
+}
+
+fn takes_every_key(dungeon: Dungeon, key_rooms: [RoomId], walk: [Door]) -> Bool {
+  proved require is_legal(dungeon, key_rooms, walk)
+  claim if result {
+    every room in key_rooms { can_enter_up_to_goal(dungeon, key_rooms, room) }
+  }
+
+  var visited = List.filled(dungeon.rooms.size, false)
+  for step in walk {
+    invariant every room: RoomId {
+      if is_in(visited, room) { has_visited(dungeon.start, walk, room) }
+    }
+
+    visited[Int(step.to)] = true
+  }
+
+  proof stays_in_reach(dungeon, key_rooms, walk)
+  key_rooms.all(room => room == dungeon.start or visited[Int(room)])
 }
 
 fn rooms_up_to_goal(dungeon: Dungeon, key_rooms: [RoomId]) -> List<Bool> {

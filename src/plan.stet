@@ -29,14 +29,7 @@ pub fn Plan.of(dungeon: Dungeon, placement: Placement) -> Plan {
   key_rooms = placement.rooms(dungeon)
   played = walkthrough.play(dungeon, key_rooms)
     else panic("the C tester passed a placement that can't be finished")
-
-  // Exchanging makes a plan for each test, so it's worth saving the search.
-  out_of_reach = if played.takes_every_key(dungeon, key_rooms) {
-    []
-  } else {
-    keys_out_of_reach(dungeon, key_rooms)
-  }
-
+  out_of_reach = keys_out_of_reach(dungeon, key_rooms, played.steps)
   Plan { placement, walkthrough: played, out_of_reach }
 }
 

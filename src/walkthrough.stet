@@ -6,18 +6,17 @@ import ./access {
   opens_past_goal,
 }
 import ./dungeon { Door, Dungeon, RoomId, is_among }
-import ./reach { can_enter_up_to_goal, confines_up_to_goal }
 
 part proofs/walkthrough
 
 // Each step is a door, turned the way that the player goes through it.
 pub data Walkthrough { steps: List<Door>, backtracking: Size }
 
-spec fn room_after(start: RoomId, steps: [Door]) -> RoomId {
+pub spec fn room_after(start: RoomId, steps: [Door]) -> RoomId {
   if steps.last() is some(step) { step.to } else { start }
 }
 
-spec fn has_visited(start: RoomId, steps: [Door], room: RoomId) -> Bool {
+pub spec fn has_visited(start: RoomId, steps: [Door], room: RoomId) -> Bool {
   room == start or any step in steps { step.to == room }
 }
 
@@ -28,7 +27,7 @@ spec fn has_visited_required(dungeon: Dungeon, steps: [Door]) -> Bool {
 // **Keys come before their doors.** Each step goes from where the player is, through a door that
 // was drawn. If that's locked, the player has already been in its key's room. No step leaves
 // the goal, so the walk ends on first entering it.
-spec fn is_legal(dungeon: Dungeon, key_rooms: [RoomId], steps: [Door]) -> Bool {
+pub spec fn is_legal(dungeon: Dungeon, key_rooms: [RoomId], steps: [Door]) -> Bool {
   step = steps.last() else return true
   before = steps[..steps.size - 1]
   is_legal(dungeon, key_rooms, before)
@@ -144,25 +143,6 @@ pub proof fn needs_a_way_through(dungeon: Dungeon, key_rooms: [RoomId], walk: Wa
   } by {
     stays_inside(dungeon, key_rooms, walk.steps, region)
   }
-}
-
-pub fn Walkthrough.takes_every_key(self, dungeon: Dungeon, key_rooms: [RoomId]) -> Bool {
-  proved require @solves(dungeon, key_rooms)
-  claim if result {
-    every room in key_rooms { can_enter_up_to_goal(dungeon, key_rooms, room) }
-  }
-
-  var visited = List.filled(dungeon.rooms.size, false)
-  for step in @steps {
-    invariant every room: RoomId {
-      if is_in(visited, room) { has_visited(dungeon.start, @steps, room) }
-    }
-
-    visited[Int(step.to)] = true
-  }
-
-  proof stays_in_reach(dungeon, key_rooms, @steps)
-  key_rooms.all(room => room == dungeon.start or visited[Int(room)])
 }
 
 // Returns none if the player gets stuck.

@@ -1,5 +1,18 @@
-// What collecting.stet's search keeps true as it goes.
+// The definitions and lemmas behind collecting.stet's claims.
 part of collecting
+
+proof fn stays_in_reach(dungeon: Dungeon, key_rooms: [RoomId], steps: [Door]) {
+  require is_legal(dungeon, key_rooms, steps)
+  claim has_visited(dungeon.start, steps, dungeon.goal)
+    == (room_after(dungeon.start, steps) == dungeon.goal)
+  claim every region: List<Bool> {
+    if confines_up_to_goal(region, dungeon, key_rooms) {
+      every step in steps { is_in(region, step.to) }
+    }
+  }
+
+  if not steps.is_empty() { stays_in_reach(dungeon, key_rooms, steps[..steps.size - 1]) }
+}
 
 // A player could enter the rooms that were found, and those that are waiting once they had the key.
 spec fn has_no_false_room(

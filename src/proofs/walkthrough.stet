@@ -20,19 +20,6 @@ proof fn stays_accessible(dungeon: Dungeon, key_rooms: [RoomId], steps: [Door]) 
   }
 }
 
-proof fn stays_in_reach(dungeon: Dungeon, key_rooms: [RoomId], steps: [Door]) {
-  require is_legal(dungeon, key_rooms, steps)
-  claim has_visited(dungeon.start, steps, dungeon.goal)
-    == (room_after(dungeon.start, steps) == dungeon.goal)
-  claim every region: List<Bool> {
-    if confines_up_to_goal(region, dungeon, key_rooms) {
-      every step in steps { is_in(region, step.to) }
-    }
-  }
-
-  if not steps.is_empty() { stays_in_reach(dungeon, key_rooms, steps[..steps.size - 1]) }
-}
-
 // A player in the goal's room has been in every required room, or else began there and is shut in.
 proof fn is_done(player: Player, dungeon: Dungeon, key_rooms: [RoomId]) {
   require player.has_played_fair(dungeon, key_rooms), player.here == dungeon.goal
