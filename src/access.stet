@@ -63,7 +63,7 @@ pub spec fn can_enter_past_goal(dungeon: Dungeon, key_rooms: [RoomId], room: Roo
 }
 
 // **A dungeon can be finished** if nothing shuts the player away from a required room or the goal.
-// `walkthrough.play` is proved to find a walkthrough exactly when this holds.
+// `player.play` is proved to find a walkthrough exactly when this holds.
 pub spec fn can_finish(dungeon: Dungeon, key_rooms: [RoomId]) -> Bool {
   every region: List<Bool> {
     if confines_past_goal(region, dungeon, none_left_out(key_rooms)) { has_ending(region, dungeon) }

@@ -1,7 +1,7 @@
 import ./backward
 import ./model
+import ./player
 import ./samples
-import ./walkthrough
 
 fn tuned(dungeon: Dungeon, target: Target, max_tests: Size = 10_000, seed: u32 = 1) -> (Plan, Int) {
   var tester = Tester(dungeon, max_tests)
@@ -15,7 +15,7 @@ fn possible_backtracking(dungeon: Dungeon) -> List<Size> {
   model.solutions(dungeon).filter_map(chests => {
     key_rooms = chests.map(chest => dungeon.chests[chest])
     if not model.out_of_reach(dungeon, key_rooms).is_empty() { return none }
-    walkthrough.play(dungeon, key_rooms)?.backtracking
+    player.play(dungeon, key_rooms)?.backtracking
   })
 }
 

@@ -2,6 +2,7 @@
 import ./collecting { keys_out_of_reach }
 import ./dungeon { Dungeon, KeyId }
 import ./placement { Placement }
+import ./player
 import ./reach { are_out_of_reach }
 import ./walkthrough { Walkthrough }
 
@@ -27,7 +28,7 @@ pub fn Plan.of(dungeon: Dungeon, placement: Placement) -> Plan {
   claim result.placement == placement and result.is_sound(dungeon)
 
   key_rooms = placement.rooms(dungeon)
-  played = walkthrough.play(dungeon, key_rooms)
+  played = player.play(dungeon, key_rooms)
     else panic("the C tester passed a placement that can't be finished")
   out_of_reach = keys_out_of_reach(dungeon, key_rooms, played.steps)
   Plan { placement, walkthrough: played, out_of_reach }

@@ -5,9 +5,9 @@ import ./dungeon { ChestId, Dungeon, KeyId, RoomId }
 import ./old_module { Deal, OldDungeon }
 import ./placement { Placement }
 import ./plan { Plan }
+import ./player
 import ./reach { are_out_of_reach }
 import ./tester { TestLimit }
-import ./walkthrough
 
 pub data Shuffled { outcome: Outcome, tests: Size }
 pub type Outcome = finished(Plan) | cut_off(CutOff) | out_of_tests
@@ -71,7 +71,7 @@ fn outcome_of(dungeon: Dungeon, deal: Deal) -> Outcome {
     else panic("the C shuffle lost a key, filled a chest twice or moved a pin")
 
   key_rooms = placement.rooms(dungeon)
-  rooms = walkthrough.cut_off_rooms(dungeon, key_rooms)
+  rooms = player.cut_off_rooms(dungeon, key_rooms)
   if not rooms.is_empty() {
     out_of_reach = keys_out_of_reach(dungeon, key_rooms)
     return :cut_off(CutOff { placement, rooms, out_of_reach })
