@@ -17,7 +17,7 @@ pub fn play(dungeon: Dungeon, key_rooms: [RoomId]) -> Walkthrough? {
   claim (result is not none) == can_finish(dungeon, key_rooms)
 
   player = explore(dungeon, key_rooms)
-  if player.here != dungeon.goal or player.is_goal_shut(dungeon) { return none }
+  if player.here != dungeon.goal or player.is_goal_shut() { return none }
   played = Walkthrough { steps: player.steps, backtracking: player.backtracking }
   proof needs_a_way_through(dungeon, key_rooms, played)
   played
@@ -39,7 +39,7 @@ pub fn cut_off_rooms(dungeon: Dungeon, key_rooms: [RoomId]) -> List<RoomId> {
 
 // Plays until the player is in the goal's room, or is stuck.
 fn explore(dungeon: Dungeon, key_rooms: [RoomId]) -> Player {
-  claim result.has_played_fair(dungeon, key_rooms)
+  claim result.has_played_fair(dungeon, key_rooms) and result.knows_what_is_left(dungeon)
   claim heads_for_nearest(dungeon, key_rooms, result.steps)
   claim result.has_missed_nothing(dungeon, key_rooms)
 
@@ -47,24 +47,16 @@ fn explore(dungeon: Dungeon, key_rooms: [RoomId]) -> Player {
   for room in key_rooms + dungeon.required { is_wanted[Int(room)] = true }
   is_wanted[Int(dungeon.goal)] = true
 
-  var player = Player { here: dungeon.start, visited: List.filled(dungeon.rooms.size, false) }
-  player.visited[Int(dungeon.start)] = true
-
-  // There may be a leg for every room, so a leg mustn't go through all the rooms or required ones.
-  var trail = Trail { entered_by: List.filled(dungeon.rooms.size, none) }
-  var unseen = copy dungeon.required  // The others have been visited, and some of these may be.
+  // There may be a leg for every room, so one trail serves them all.
+  var player = Player(dungeon), trail = Trail { entered_by: List.filled(dungeon.rooms.size, none) }
   while player.here != dungeon.goal {
     // The steps so far are legal, so they solve the dungeon once they reach the goal.
-    invariant player.has_played_fair(dungeon, key_rooms)
+    invariant player.has_played_fair(dungeon, key_rooms) and player.knows_what_is_left(dungeon)
 
     // Each pass adds one leg, by a shortest route.
     invariant heads_for_nearest(dungeon, key_rooms, player.steps)
 
-    while unseen.last() is some(room) and player.visited[Int(room)] { _ = unseen.pop() }
-    is_goal_shut = not unseen.is_empty()
-    route = player.route_to_nearest(dungeon, key_rooms, is_wanted, is_goal_shut, edit trail)
-      else return player
-
+    route = player.route_to_nearest(dungeon, key_rooms, is_wanted, edit trail) else return player
     proof add_leg(dungeon, key_rooms, player.steps, route)
     player.follow(dungeon, key_rooms, route)
   }
@@ -74,12 +66,32 @@ fn explore(dungeon: Dungeon, key_rooms: [RoomId]) -> Player {
   player
 }
 
-type Player { here: RoomId, visited: List<Bool>, steps: List<Door> = [], backtracking: Size = 0 }
+type Player {
+  here: RoomId,
+  visited: List<Bool>,
+  left_to_visit: List<RoomId>,  // The required rooms, up to the last one that hasn't been visited.
+  steps: List<Door> = [],
+  backtracking: Size = 0,
+}
+
+fn Player.new(dungeon: Dungeon) -> Player {
+  var player = Player {
+    here: dungeon.start,
+    visited: List.filled(dungeon.rooms.size, false),
+    left_to_visit: dungeon.required,
+  }
+
+  player.visited[Int(dungeon.start)] = true
+  player.cross_off_visited()
+  player
+}
 
 fn Player.follow(edit self, dungeon: Dungeon, key_rooms: [RoomId], route: [Door]) {
   proved require @has_played_fair(dungeon, key_rooms) and is_route(@here, route)
+  proved require @knows_what_is_left(dungeon)
   proved require every door in route { @may_use(dungeon, key_rooms, door) }
   claim @has_played_fair(dungeon, key_rooms) and @steps == old @steps + route
+  claim @knows_what_is_left(dungeon)
 
   for step in route {
     if @visited[Int(step.to)] { @backtracking += 1 }
@@ -87,13 +99,16 @@ fn Player.follow(edit self, dungeon: Dungeon, key_rooms: [RoomId], route: [Door]
     @steps.push(step)
     @here = step.to
   }
+
+  @cross_off_visited()
 }
 
-fn Player.is_goal_shut(self, dungeon: Dungeon) -> Bool {
-  claim result == any room in dungeon.required { not @has_been_in(room) }
-
-  dungeon.required.any(room => not @visited[Int(room)])
+// Looking only at the end of the list keeps each leg from going through all the required rooms.
+fn Player.cross_off_visited(edit self) {
+  while @left_to_visit.last() is some(room) and @visited[Int(room)] { _ = @left_to_visit.pop() }
 }
+
+fn Player.is_goal_shut(self) -> Bool { not @left_to_visit.is_empty() }
 
 // The player holds the keys of every room that they've visited.
 fn Player.can_open(self, key_rooms: [RoomId], door: Door) -> Bool {

@@ -27,7 +27,6 @@ fn Player.route_to_nearest(
   dungeon: Dungeon,
   key_rooms: [RoomId],
   is_wanted: [Bool],
-  is_goal_shut: Bool,
   edit trail: Trail,
 ) -> List<Door>? {
   proved require @has_played_fair(dungeon, key_rooms) and @here != dungeon.goal
@@ -35,7 +34,7 @@ fn Player.route_to_nearest(
 
   proved require is_wanted.size == dungeon.rooms.size and Int(@here) < dungeon.rooms.size
   proved require trail.entered_by.size == dungeon.rooms.size
-  proved require is_goal_shut == any room in dungeon.required { not @has_been_in(room) }
+  proved require @knows_what_is_left(dungeon)
   claim if result is some(route) { is_shortest_leg(dungeon, key_rooms, @steps, route) }
   claim if result is none { @has_missed_nothing(dungeon, key_rooms) }
   claim if result is some(route) {
@@ -63,7 +62,7 @@ fn Player.route_to_nearest(
     for tried, door in exits {
       invariant search.is_trying(room, exits[..tried])
 
-      if is_goal_shut and door.to == dungeon.goal { continue }
+      if @is_goal_shut() and door.to == dungeon.goal { continue }
       if door.to != @here
           and trail.entered_by[Int(door.to)] is none
           and @can_open(key_rooms, door) {

@@ -11,6 +11,13 @@ spec fn Player.has_played_fair(self, dungeon: Dungeon, key_rooms: [RoomId]) -> B
     }
 }
 
+// So the goal is shut exactly if the player has yet to enter a required room.
+spec fn Player.knows_what_is_left(self, dungeon: Dungeon) -> Bool {
+  @left_to_visit.is_prefix_of(dungeon.required)
+    and (every room in dungeon.required { @has_been_in(room) or @left_to_visit.has(room) })
+    and if @left_to_visit.last() is some(room) { not @has_been_in(room) }
+}
+
 // The player has been in the goal and in each required room, unless no player could get there.
 spec fn Player.has_missed_nothing(self, dungeon: Dungeon, key_rooms: [RoomId]) -> Bool {
   (@here == dungeon.goal or not can_finish(dungeon, key_rooms)) and every room in dungeon.required {
