@@ -48,7 +48,7 @@ fn explore(dungeon: Dungeon, key_rooms: [RoomId]) -> Player {
   is_wanted[Int(dungeon.goal)] = true
 
   // There may be a leg for every room, so one trail serves them all.
-  var player = Player(dungeon), trail = Trail { entered_by: List.filled(dungeon.rooms.size, none) }
+  var player = Player(dungeon), trail = Trail(dungeon)
   while player.here != dungeon.goal {
     // The steps so far are legal, so they solve the dungeon once they reach the goal.
     invariant player.has_played_fair(dungeon, key_rooms) and player.knows_what_is_left(dungeon)

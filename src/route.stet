@@ -1,26 +1,6 @@
 // Finds the player's route to the nearest stop.
 part of player
 
-// The rooms that a search has found, in order, and the door by which it entered each but the first.
-type Trail { entered_by: List<Door?>, found: List<RoomId> = [] }
-  claim every at, entry in @entered_by {
-    if entry is some(door) { Int(door.to) == at and @found.has(door.to) }
-  }
-
-// This takes only as long as the last search did.
-fn Trail.restart(edit self, here: RoomId) {
-  claim @found == [here] and every entry in @entered_by { entry is none }
-
-  for room in @found { @entered_by[Int(room)] = none }
-  @found.clear()
-  @found.push(here)
-}
-
-fn Trail.enter(edit self, door: Door) {
-  @entered_by[Int(door.to)] = door
-  @found.push(door.to)
-}
-
 // Searches breadth first for a room that's wanted and not yet visited.
 fn Player.route_to_nearest(
   self,
@@ -42,17 +22,14 @@ fn Player.route_to_nearest(
   }
 
   trail.restart(@here)
-  var next = 0  // The rooms that were found from this one on are the queue.
 
   // For the proof, `search` follows the trail, and knows how far away each room is.
   spec var search = Search.begun(self, dungeon, key_rooms, trail.entered_by)
-  while next < trail.found.size {
-    invariant search.mirrors(self, dungeon, key_rooms, trail, next) and search.has_tried_all()
+  while trail.next_room() is some(room) {
+    invariant search.mirrors(self, dungeon, key_rooms, trail) and search.has_tried_all()
 
-    room = trail.found[next]
-    next += 1
     if is_wanted[Int(room)] and not @visited[Int(room)] {
-      route = trace_route(trail.entered_by, @here, room)
+      route = trail.route_to(room)
       proof is_nearest(search, route)
       return route
     }
@@ -63,9 +40,7 @@ fn Player.route_to_nearest(
       invariant search.is_trying(room, exits[..tried])
 
       if @is_goal_shut() and door.to == dungeon.goal { continue }
-      if door.to != @here
-          and trail.entered_by[Int(door.to)] is none
-          and @can_open(key_rooms, door) {
+      if not trail.has_found(door.to) and @can_open(key_rooms, door) {
         spec search = search.entered(door, exits[..tried])
         trail.enter(door)
       }
@@ -76,24 +51,63 @@ fn Player.route_to_nearest(
   none
 }
 
-fn trace_route(entered_by: [Door?], from: RoomId, to: RoomId) -> List<Door> {
-  proved require every at, entry in entered_by {
-    if entry is some(door) { Int(door.to) == at }
+// What a search has found. It's kept from one search to the next, to save clearing every room.
+type Trail {
+  origin: RoomId,
+  entered_by: List<Door?>,  // The door by which it came to each room that it found after the first.
+  found: List<RoomId> = [],  // In order. Those that haven't been taken are the queue.
+  taken: Size = 0,
+}
+  claim every at, entry in @entered_by {
+    if entry is some(door) { Int(door.to) == at and @found.has(door.to) }
   }
 
-  claim is_route(from, result)
-    and room_after(from, result) == to
-    and every door in result { entered_by.get(Int(door.to)) == some(some(door)) }
+fn Trail.new(dungeon: Dungeon) -> Trail {
+  Trail { origin: dungeon.start, entered_by: List.filled(dungeon.rooms.size, none) }
+}
+
+// This takes only as long as the last search did.
+fn Trail.restart(edit self, here: RoomId) {
+  claim @found == [here] and every entry in @entered_by { entry is none }
+  claim @origin == here and @taken == 0
+
+  for room in @found { @entered_by[Int(room)] = none }
+  @found.clear()
+  @found.push(here)
+  @origin = here
+  @taken = 0
+}
+
+// Takes the room at the front of the queue.
+fn Trail.next_room(edit self) -> RoomId? {
+  room = try @found.get(@taken)
+  @taken += 1
+  room
+}
+
+fn Trail.has_found(self, room: RoomId) -> Bool {
+  room == @origin or @entered_by[Int(room)] is not none
+}
+
+fn Trail.enter(edit self, door: Door) {
+  @entered_by[Int(door.to)] = door
+  @found.push(door.to)
+}
+
+fn Trail.route_to(self, to: RoomId) -> List<Door> {
+  claim is_route(@origin, result)
+    and room_after(@origin, result) == to
+    and every door in result { @entered_by.get(Int(door.to)) == some(some(door)) }
 
   var backward = List<Door>(), room = to
-  while room != from {
+  while room != @origin {
     invariant to == if backward.first() is some(last) { last.to } else { room }
     invariant every at, door in backward {
-      entered_by.get(Int(door.to)) == some(some(door))
+      @entered_by.get(Int(door.to)) == some(some(door))
         and door.from == if at + 1 == backward.size { room } else { backward[at + 1].to }
     }
 
-    door = entered_by[Int(room)] else panic("the search entered each room on the route")
+    door = @entered_by[Int(room)] else panic("the search entered each room on the route")
     backward.push(door)
     room = door.from
   }

@@ -96,14 +96,14 @@ spec fn Search.mirrors(
   dungeon: Dungeon,
   key_rooms: [RoomId],
   trail: Trail,
-  next: Int,
 ) -> Bool {
   identical(@player, player)
     and identical(@dungeon, dungeon)
     and @key_rooms == key_rooms
     and @entered_by == trail.entered_by
-    and 0 <= next <= trail.found.size
-    and @queue == trail.found[next..]
+    and trail.origin == player.here
+    and trail.taken <= trail.found.size
+    and @queue == trail.found[trail.taken..]
 }
 
 spec fn Search.begun(
