@@ -14,8 +14,7 @@ test "a dungeon is refused only if no placement finishes it" {
   has_visits = each(false, true)
   var refused = 0, revised = 0
   for seed in 0..2000 {
-    var text = samples.small_text(u32(seed))
-    if has_visits { text = samples.with_visits(text, u32(seed)) }
+    text = samples.with_visits_if(has_visits, samples.small_text(u32(seed)), u32(seed))
     dungeon = samples.parsed(text)
     solutions = model.solutions(dungeon)
     (plan, tests) = placed(text) catch Impossible(_) {
@@ -35,8 +34,7 @@ test "with up to nine keys and no chest to spare, it refuses just the dungeons t
   has_visits = each(false, true)
   var refused = 0, placed_with_many = 0
   for seed in 0..400 {
-    var text = samples.scarce_text(u32(seed))
-    if has_visits { text = samples.with_visits(text, u32(seed)) }
+    text = samples.with_visits_if(has_visits, samples.scarce_text(u32(seed)), u32(seed))
     dungeon = samples.parsed(text)
     if dungeon.free_chests().size > dungeon.loose_keys().size { continue }  // It has no loose keys.
     has_many = dungeon.loose_keys().size > 4

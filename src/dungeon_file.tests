@@ -1,11 +1,7 @@
 import random
-import ./samples
+import ./samples { chest_rooms }
 
 const small = "start a\ngoal c\ndoor a b\ndoor b c red\n"
-
-fn chest_rooms(dungeon: Dungeon) -> Text {
-  dungeon.chests.map(room => dungeon.rooms[room]).join(" ")
-}
 
 fn mistake_in(text: Str) -> Text {
   _ = parse(text) catch mistake { return "{mistake}" }

@@ -22,12 +22,7 @@ fn possible_backtracking(dungeon: Dungeon) -> List<Size> {
 test "on small dungeons, it gets as close as trying every placement does" {
   has_visits = each(false, true)
   for seed in 0..200 {
-    dungeon = if has_visits {
-      samples.small_with_visits(u32(seed))
-    } else {
-      samples.small(u32(seed))
-    }
-
+    dungeon = samples.small(u32(seed), has_visits)
     target = seed % 6
     closest =
       possible_backtracking(dungeon).map(amount => (amount - target).abs()).min() else continue

@@ -366,7 +366,7 @@ test "a way round the goal doesn't help the key that it needs" with scenarios {
 test "exchanging brings a key back from beyond the goal" with scenarios {
   with_dungeon("{garden_beyond}door hall vault red\n", () => {
     outcome = run_command("dungeon --target 0 --seed {each(1..=5)}")
-    expect outcome.stdout.cut_text("== New").1?.contains("  red  in hall\n") == true
+    expect playtest.sections(outcome.stdout).1.contains("  red  in hall\n")
   })
 }
 
@@ -633,7 +633,7 @@ test "twenty cells and a vault with a pinned key don't use up the tests" with sc
   with_dungeon(drawing, () => {
     outcome = run_command("dungeon --target 10 --empty-start")
     expect outcome.exit_code == 0
-    new_text = outcome.stdout.cut_text("== New").1 else panic("a section is missing")
+    (_, new_text) = playtest.sections(outcome.stdout)
     expect not playtest.check_section(drawing, new_text).key_rooms.values().has("gate")
   })
 }
@@ -673,8 +673,7 @@ test "what's printed keeps every rule" (seed: u32, amount: u8) with scenarios {
     }
 
     expect outcome.exit_code == 0
-    (old_text, some(new_text)) =
-      outcome.stdout.cut_text("== New") else panic("a section is missing")
+    (old_text, new_text) = playtest.sections(outcome.stdout)
     reading = playtest.check_section(drawing, new_text)
     for room in dungeon.required {
       expect room == dungeon.start or reading.entered.has(dungeon.rooms[room])

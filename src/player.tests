@@ -51,7 +51,7 @@ test "a shut goal is no short cut, and keeps its key" {
 }
 
 test "the rooms that are cut off are those that a model has no access to" (seed: u32) {
-  dungeon = samples.small_with_visits(seed)
+  dungeon = samples.small(seed, has_visits: true)
   var rng = random.stream(seed, 1)
   key_rooms = dungeon.keys.map(_ => RoomId(rng.below(dungeon.rooms.size)))
   accessible = model.accessible(dungeon, key_rooms.map(room => some(room)))
@@ -60,7 +60,7 @@ test "the rooms that are cut off are those that a model has no access to" (seed:
 }
 
 test "the player finishes whenever that's possible" (seed: u32) {
-  dungeon = each(samples.small(seed), samples.small_with_visits(seed))
+  dungeon = samples.small(seed, has_visits: each(false, true))
   var rng = random.stream(seed, 1)
   key_rooms = dungeon.keys.map(_ => RoomId(rng.below(dungeon.rooms.size)))
   expect (play(dungeon, key_rooms) is not none) == model.can_finish(dungeon, key_rooms)

@@ -1,5 +1,11 @@
 // Follows printed results as a student would, with only the dungeon's text to go by.
 
+// The old method's part of the output, and the new method's.
+pub fn sections(output: Str) -> (Text, Text) {
+  (old_text, some(new_text)) = output.cut_text("== New") else panic("a section is missing")
+  (old_text, new_text)
+}
+
 // The rest of each line that begins with this word.
 fn statements(drawing: Str, keyword: Str) -> List<List<Str>> {
   var found = List<List<Str>>()

@@ -118,13 +118,12 @@ test "both methods' keys, marks and walkthroughs are true to the drawing" {
   var with_several_marks = 0
   for seed in 0..200 {
     for plain in [samples.small_text(u32(seed)), samples.tangled_text(u32(seed))] {
-      drawing = if has_visits { samples.with_visits(plain, u32(seed)) } else { plain }
+      drawing = samples.with_visits_if(has_visits, plain, u32(seed))
       var dungeon = samples.parsed(drawing)
       if visits_all { dungeon.require_all() }
       target = seed % 8
       compared = comparison.compare(dungeon, target, u32(seed), 30) catch _ { continue }
-      (old_text, some(new_text)) =
-        text(dungeon, target, compared).cut_text("== New") else panic("a section is missing")
+      (old_text, new_text) = playtest.sections(text(dungeon, target, compared))
       check_printed(drawing, dungeon, target, new_text)
       if compared.shuffled.plan() is not none { check_printed(drawing, dungeon, target, old_text) }
       if compared.shuffled.outcome is :cut_off(_) { _ = playtest.check_keys(drawing, old_text) }

@@ -175,6 +175,10 @@ pub fn with_visits(text: Str, seed: u32) -> Text {
   longer
 }
 
+pub fn with_visits_if(has_visits: Bool, text: Str, seed: u32) -> Text {
+  if has_visits { with_visits(text, seed) } else { text }
+}
+
 // Requires some of the rooms that are numbered below the goal. A branching dungeon can still be
 // finished then.
 pub fn with_early_visits(text: Str, seed: u32, chance: F64) -> Text {
@@ -209,5 +213,11 @@ pub fn parsed(text: Str) -> Dungeon {
   dungeon_file.parse(text) catch _ { panic("a sample has a mistake") }
 }
 
-pub fn small(seed: u32) -> Dungeon { parsed(small_text(seed)) }
-pub fn small_with_visits(seed: u32) -> Dungeon { parsed(with_visits(small_text(seed), seed)) }
+pub fn small(seed: u32, has_visits: Bool = false) -> Dungeon {
+  parsed(with_visits_if(has_visits, small_text(seed), seed))
+}
+
+// The name of each chest's room.
+pub fn chest_rooms(dungeon: Dungeon) -> Text {
+  dungeon.chests.map(room => dungeon.rooms[room]).join(" ")
+}

@@ -36,7 +36,7 @@ test "the tester stops at its limit" {
 test "the C tester agrees with a model, test after test" (seed: u32) {
   dungeon = each(
     samples.small(seed),
-    samples.small_with_visits(seed),
+    samples.small(seed, has_visits: true),
     samples.parsed(samples.with_visits(samples.tangled_text(seed), seed)),
   )
 
