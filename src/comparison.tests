@@ -9,7 +9,8 @@ test "the new method's tests are its calls of the C tester" {
 test "the new method solves a corridor that defeats the old one" {
   comparison = compare(samples.parsed(samples.corridor(20)), 0, 1, 10_000)
   expect comparison.shuffled == Shuffled { outcome: :out_of_tests, tests: 10_000 }
-  expect comparison.searched.tests_to_place == 23 and not comparison.searched.is_based_on_old
+  expect comparison.searched.tests_to_place == backward.tests_to_place(keys: 20)
+    and not comparison.searched.is_based_on_old
 }
 
 // With 7 tests the search can place the castle's keys but not exchange them, and with 2 it can do
@@ -48,7 +49,8 @@ test "a hall with many side rooms leaves tests for exchanging" {
   // The side rooms are nearer than the exit, so a player who can open them all enters them all.
   searched = compare(samples.parsed(text), 16, 1, 10_000).searched
   expect searched.plan.walkthrough.backtracking == 16 and not searched.is_based_on_old
-  expect searched.plan.out_of_reach.is_empty() and searched.tests_to_place == 19 + 3
+  expect searched.plan.out_of_reach.is_empty()
+    and searched.tests_to_place == backward.tests_to_place(keys: 19)
 }
 
 test "five locks among twenty closets don't defeat the new method" {
