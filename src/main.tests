@@ -29,12 +29,16 @@ pub fn out_of_tests() -> CommandResult {
   failure(3, "{cause}, and the dungeon may be impossible. {advice}")
 }
 
+// What's printed if these are the lines below the two methods' headings.
+pub fn printed(old_text: Str, new_text: Str) -> CommandResult {
+  stdout = "== Old method: shuffle until solvable ==\n{old_text}\n\n"
+    + "== New method: place backward, then exchange ==\n{new_text}\n"
+  CommandResult { exit_code: 0, stdout }
+}
+
 // What's printed if both methods find this plan at once. With no loose keys, placing takes 3 tests.
 pub fn from_both(plan: Str, placing: Int = 3) -> CommandResult {
-  stdout = "== Old method: shuffle until solvable ==\nTests: 1\n{plan}\n\n"
-    + "== New method: place backward, then exchange ==\n"
-    + "Tests: {placing} ({placing} to place, 0 to exchange)\n{plan}\n"
-  CommandResult { exit_code: 0, stdout }
+  printed("Tests: 1\n{plan}", "Tests: {placing} ({placing} to place, 0 to exchange)\n{plan}")
 }
 
 test "a wrong option exits with 2" {
@@ -49,6 +53,14 @@ test "a wrong option exits with 2" {
 test "an impossible dungeon exits with 1" {
   with_dungeon(samples.corridor(1) + "chest r1", () => {
     expect run_command("dungeon -t 0") == refused(chests_too_late)
+  })
+}
+
+test "pinned keys that block the goal exit with 1" {
+  doors = "door hall cell red\ndoor hall out gold\n"
+  with_dungeon("start hall\ngoal out\n{doors}pin gold cell\npin red cell\n", () => {
+    expect run_command("dungeon --target 0")
+      == refused("the pinned keys block the goal, even for a player who has all the others")
   })
 }
 

@@ -1,6 +1,6 @@
 // The counts of tests, and what happens when they run out.
 import server/scenarios { run_command }
-import ../main { chests_too_late, out_of_tests, refused, with_dungeon }
+import ../main { chests_too_late, from_both, out_of_tests, printed, refused, with_dungeon }
 import ../old_module { OldDungeon }
 import ../samples
 
@@ -80,5 +80,59 @@ test "a result that builds on the old placement says so" {
   with_dungeon(samples.castle, () => {
     expect run_command("dungeon -t 4 --max-tests 7").stdout.contains("carried on from that one")
     expect not run_command("dungeon -t 4").stdout.contains("carried on")
+  })
+}
+
+test "the old placement is taken up if placing runs out of tests, but not for a tie" {
+  dungeon =
+    "start hall\ngoal out\ndoor hall cell\ndoor hall out\ndoor cell tomb red\npin red cell\n"
+  plan = """
+    Backtracking: 1 of 3 steps, 1 over the target of 0
+
+    Keys:
+      red  in cell  (pinned)
+
+    Walkthrough:
+          start in hall
+      1.  go to cell, take the red key
+      2.  back to hall
+      3.  go to out
+    """
+
+  with_dungeon(dungeon, () => {
+    expect run_command("dungeon --target 0") == from_both(plan)
+
+    notice = "It couldn't match the old placement by itself, so it carried on from that one."
+    expect run_command("dungeon --target 0 --max-tests 2")
+      == printed("Tests: 1\n{plan}", "Tests: 2 (2 to place, 0 to exchange)\n{notice}\n{plan}")
+  })
+}
+
+test "placing may use the last test" {
+  new_text = """
+    Tests: 9 (9 to place, 0 to exchange)
+    Backtracking: 0 of 6 steps, on target
+
+    Keys:
+      k0  in r0
+      k1  in r1
+      k2  in r2
+      k3  in r3
+      k4  in r4
+      k5  in r5
+
+    Walkthrough:
+          start in r0, take the k0 key
+      1.  unlock the k0 door, go to r1, take the k1 key
+      2.  unlock the k1 door, go to r2, take the k2 key
+      3.  unlock the k2 door, go to r3, take the k3 key
+      4.  unlock the k3 door, go to r4, take the k4 key
+      5.  unlock the k4 door, go to r5, take the k5 key
+      6.  unlock the k5 door, go to r6
+    """
+
+  with_dungeon(samples.corridor(6), () => {
+    expect run_command("dungeon --target 0 --max-tests 9")
+      == printed("Tests: 9\nNone of its shuffles could be finished.", new_text)
   })
 }

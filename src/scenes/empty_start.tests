@@ -1,6 +1,6 @@
 // The --empty-start option.
 import server/scenarios { CommandResult, run_command, write_file }
-import ../main { chests_too_late, failure, from_both, out_of_tests, refused, with_dungeon }
+import ../main { chests_too_late, failure, from_both, out_of_tests, printed, refused, with_dungeon }
 import ../playtest
 import ../samples
 
@@ -29,7 +29,6 @@ test "--empty-start moves the key from the player's feet, though that misses the
     """
 
   in_gate = """
-    == New method: place backward, then exchange ==
     Tests: 5 (4 to place, 1 to exchange)
     Backtracking: 0 of 1 step, on target
 
@@ -45,8 +44,7 @@ test "--empty-start moves the key from the player's feet, though that misses the
     expect run_command("dungeon --target 0 --seed 2 --empty-start")
       == from_both(in_shed, placing: 4)
 
-    stdout = "== Old method: shuffle until solvable ==\nTests: 1\n{in_shed}\n\n{in_gate}\n"
-    expect run_command("dungeon --target 0 --seed 2") == CommandResult { exit_code: 0, stdout }
+    expect run_command("dungeon --target 0 --seed 2") == printed("Tests: 1\n{in_shed}", in_gate)
   })
 }
 

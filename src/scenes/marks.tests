@@ -1,6 +1,6 @@
 // Which keys are marked as out of reach.
 import server/scenarios { run_command }
-import ../main { from_both, with_dungeon }
+import ../main { from_both, printed, with_dungeon }
 import ../playtest
 
 with scenarios
@@ -67,5 +67,45 @@ test "exchanging brings a key back from beyond the goal" {
   with_dungeon("{garden_beyond}door hall vault red\n", () => {
     outcome = run_command("dungeon --target 0 --seed {each(1..=5)}")
     expect playtest.sections(outcome.stdout).1.contains("  red  in hall\n")
+  })
+}
+
+test "a key in the goal's room has no mark, even if an old placement leaves the goal shut" {
+  doors = "door hall out\ndoor hall shrine red\n"
+  old_text = "Tests: 1\nIts placement cuts off required rooms: shrine\n\nKeys:\n  red  in out"
+  new_text = """
+    Tests: 4 (4 to place, 0 to exchange)
+    Backtracking: 1 of 3 steps, on target
+
+    Keys:
+      red  in hall
+
+    Walkthrough:
+          start in hall, take the red key
+      1.  unlock the red door, go to shrine (required)
+      2.  back to hall
+      3.  go to out
+    """
+
+  with_dungeon("start hall\ngoal out\n{doors}chest hall\nchest out\nvisit shrine\n", () => {
+    expect run_command("dungeon --target 1 --seed 2") == printed(old_text, new_text)
+  })
+}
+
+test "a player who starts in the goal can reach only the keys that are there" {
+  plan = """
+    Backtracking: 0 of 0 steps, 2 under the target of 2
+
+    Keys:
+      red   in hall  (pinned)
+      blue  in cell  (pinned)  (out of reach)
+
+    Walkthrough:
+        start in hall, take the red key
+    """
+
+  doors = "door hall cell red\ndoor cell tomb blue\n"
+  with_dungeon("start hall\ngoal hall\n{doors}pin red hall\npin blue cell\n", () => {
+    expect run_command("dungeon --target 2") == from_both(plan)
   })
 }

@@ -115,3 +115,31 @@ test "two flags are two rooms, and a tag after anything else counts for nothing"
 
   with_dungeon(dungeon, () => { expect run_command("dungeon --target 0") == from_both(plan) })
 }
+
+test "a door that isn't joined to the start exits with 2" {
+  with_dungeon("start hall\ngoal out\ndoor hall out\ndoor hal cell red\n", () => {
+    expect run_command("dungeon --target 0")
+      == failure(2, "line 4: no doors lead from the start to hal")
+  })
+}
+
+test "a file may mix line endings, and ways to type an accent" {
+  dungeon = "start hall\r\ngoal out # the way out\rdoor cell hall cl\u{e9}\r\n"
+    + "door hall stair cle\u{301}\rdoor stair out gold\npin cle\u{301} hall\r\npin gold cell"
+  plan = """
+    Backtracking: 1 of 4 steps, on target
+
+    Keys:
+      clé   in hall  (pinned)
+      gold  in cell  (pinned)
+
+    Walkthrough:
+          start in hall, take the clé key
+      1.  unlock the clé door, go to cell, take the gold key
+      2.  back to hall
+      3.  unlock the clé door, go to stair
+      4.  unlock the gold door, go to out
+    """
+
+  with_dungeon(dungeon, () => { expect run_command("dungeon --target 1") == from_both(plan) })
+}

@@ -5,7 +5,8 @@ import ../main { chests_too_late, from_both, out_of_tests, refused, with_dungeon
 with scenarios
 
 // With seed 2, the old shuffle puts the red key in the shrine.
-const locked_shrine = "start hall\ngoal out\ndoor hall out\ndoor hall shrine red\nchest hall\nchest shrine\nvisit shrine\n"
+const locked_shrine = "start hall\ngoal out\ndoor hall out\ndoor hall shrine red\n"
+  + "chest hall\nchest shrine\nvisit shrine\n"
 
 test "a required room is visited though that misses the target" {
   dungeon = """
