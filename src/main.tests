@@ -41,6 +41,23 @@ pub fn from_both(plan: Str, placing: Int = 3) -> CommandResult {
   printed("Tests: 1\n{plan}", "Tests: {placing} ({placing} to place, 0 to exchange)\n{plan}")
 }
 
+const readme: Str = embed "../README.md"
+const tower: Str = embed "../examples/tower.txt"
+
+// As Markdown sets off a block of code.
+fn as_block(text: Str) -> Text {
+  lines = text.lines().map(line => if line.is_empty() { Text("") } else { "    {line}" })
+  "\n\n{lines.join("\n")}\n\n"
+}
+
+test "README.md's example runs as shown" {
+  with_dungeon(tower, () => {
+    outcome = run_command("dungeon --target 0")
+    expect outcome.exit_code == 0 and readme.contains(as_block(outcome.stdout))
+    expect readme.contains(as_block(tower)) and readme.contains("tower.txt --target 0\n")
+  })
+}
+
 test "a wrong option exits with 2" {
   with_dungeon(samples.castle, () => {
     for options in ["", "-t -1", "-t 1 --max-tests 0", "-t 1 --seed 4294967296"] {
