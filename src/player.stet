@@ -57,6 +57,8 @@ fn explore(dungeon: Dungeon, key_rooms: [RoomId]) -> Player {
     invariant heads_for_nearest(dungeon, key_rooms, player.steps)
 
     route = player.route_to_nearest(dungeon, key_rooms, is_wanted, edit trail) else return player
+
+    // A walk of shortest legs is still one with this leg on its end.
     proof add_leg(dungeon, key_rooms, player.steps, route)
     player.follow(dungeon, key_rooms, route)
   }
