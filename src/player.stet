@@ -44,7 +44,8 @@ fn explore(dungeon: Dungeon, key_rooms: [RoomId]) -> Player {
   claim result.has_missed_nothing(dungeon, key_rooms)
 
   var is_wanted = List.filled(dungeon.rooms.size, false)
-  for room in key_rooms + dungeon.required { is_wanted[Int(room)] = true }
+  for room in key_rooms { is_wanted[Int(room)] = true }
+  for room in dungeon.required { is_wanted[Int(room)] = true }
   is_wanted[Int(dungeon.goal)] = true
 
   // There may be a leg for every room, so one trail serves them all.

@@ -21,6 +21,7 @@ fn Player.route_to_nearest(
     is_route(@here, route) and every door in route { @may_use(dungeon, key_rooms, door) }
   }
 
+  is_goal_shut = @is_goal_shut()
   trail.restart(@here)
 
   // For the proof, `search` follows the trail, and knows how far away each room is.
@@ -39,7 +40,7 @@ fn Player.route_to_nearest(
     for tried, door in exits {
       invariant search.is_trying(room, exits[..tried])
 
-      if @is_goal_shut() and door.to == dungeon.goal { continue }
+      if is_goal_shut and door.to == dungeon.goal { continue }
       if not trail.has_found(door.to) and @can_open(key_rooms, door) {
         spec search = search.entered(door, exits[..tried])
         trail.enter(door)
@@ -54,7 +55,7 @@ fn Player.route_to_nearest(
 // What a search has found. It's kept from one search to the next, to save clearing every room.
 type Trail {
   origin: RoomId,
-  entered_by: List<Door?>,  // The door by which it came to each room that it found after the first.
+  entered_by: List<Door?>,   // The door by which it came to each room but the origin.
   found: List<RoomId> = [],  // In order. Those that haven't been taken are the queue.
   taken: Size = 0,
 }
@@ -86,7 +87,7 @@ fn Trail.next_room(edit self) -> RoomId? {
 }
 
 fn Trail.has_found(self, room: RoomId) -> Bool {
-  room == @origin or @entered_by[Int(room)] is not none
+  @entered_by[Int(room)] is not none or room == @origin
 }
 
 fn Trail.enter(edit self, door: Door) {
@@ -100,6 +101,7 @@ fn Trail.route_to(self, to: RoomId) -> List<Door> {
     and every door in result { @entered_by.get(Int(door.to)) == some(some(door)) }
 
   var backward = List<Door>(), room = to
+  backward.reserve(16)  // Most legs fit, and a long walk has very many of them.
   while room != @origin {
     invariant to == if backward.first() is some(last) { last.to } else { room }
     invariant every at, door in backward {
